@@ -23,7 +23,9 @@ pub fn Side.opposite(self) -> Side {
 // down.
 pub data Cell { x: Int, y: Int }
 
-pub fn Cell.neighbor(self, side: Side) -> Cell { Cell { x: @x + side.dx, y: @y + side.dy } }
+// The honeycomb wraps round at the ends of Int, far from any crest, so every cell has six
+// neighbors.
+pub fn Cell.neighbor(self, side: Side) -> Cell { Cell { x: @x +% side.dx, y: @y +% side.dy } }
 
 // This is none unless the two cells touch.
 pub fn Cell.side_toward(self, other: Cell) -> Side? {
