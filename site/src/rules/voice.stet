@@ -1,0 +1,55 @@
+// The tube model, which turns an airway into a pitch and a set of muffled overtones.
+import ./airway { Airway }
+
+// A tube that's closed at the throat rings with a wave four times as long as itself. Sound travels
+// at 336 m/s in cool air and a unit is 5 cm, so this is the pitch of a tube of one unit.
+const unit_hertz = 1680.0
+
+// Each overtone is named by how many times the pitch it is.
+pub const overtones: List<Int> = [2, 3, 4, 5, 6, 7, 8]
+
+pub type Units = Int where it >= 1
+
+// All that there is to hear in a honk. `muffled` is in rising order.
+pub data Voice { length: Units, muffled: List<Int> = [] }
+
+pub fn Voice.hertz(self) -> F64 { unit_hertz / F64(@length) }
+
+// There's no voice unless the air reaches the nostril.
+pub fn of(airway: Airway) -> Voice? {
+  claim (result is none) == (airway.length() is none)
+  claim if result is some(voice) {
+    airway.length() == voice.length and every overtone in overtones {
+      voice.muffled.has(overtone)
+        == any _, branch in airway.dead_ends { muffles(voice.length, branch, overtone) }
+    }
+  }
+
+  length: Units = try airway.length()
+  Voice { length, muffled: overtones.filter(overtone => is_muffled(airway, length, overtone)) }
+}
+
+pub fn is_muffled(airway: Airway, length: Units, overtone: Int) -> Bool {
+  airway.dead_ends.any((_, branch) => muffles(length, branch, overtone))
+}
+
+// A dead end swallows the notes at which it rings. The lowest is length ÷ branch times the pitch,
+// and the others are 3, 5, 7… times that. It muffles any overtone that's within a third of one of
+// them.
+pub fn muffles(length: Units, branch: Int, overtone: Int) -> Bool {
+  // Counted in 1 ÷ branch of the pitch, those notes are the odd multiples of the length.
+  gap = ((overtone * branch).floor_mod(2 * length) - length).abs()
+  3 * gap <= branch
+}
+
+// The notes that a branch swallows, as multiples of the pitch, as far as the last overtone's reach.
+pub fn notches(length: Units, branch: Int) -> List<F64> {
+  highest = overtones[overtones.size - 1]
+  var found = List<F64>(), odd = 1
+  while 3 * odd * length <= (3 * highest + 1) * branch {
+    found.push(F64(odd * length) / F64(branch))
+    odd += 2
+  }
+
+  found
+}
