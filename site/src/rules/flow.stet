@@ -2,14 +2,16 @@
 import ./hex { Cell, Side }
 import ./layout { Layout }
 
+pub type Steps = Map<Cell, Int>
+
 // What it means for `steps` to hold the fewest steps from a source to each cell that air can reach,
 // and no other cells.
-pub spec fn is_measured(layout: Layout, sources: Set<Cell>, steps: Map<Cell, Int>) -> Bool {
+pub spec fn is_measured(layout: Layout, sources: Set<Cell>, steps: Steps) -> Bool {
   is_grounded(layout, sources, steps) and every cell, _ in steps { has_spread(layout, steps, cell) }
 }
 
 // The sources are at 0, and any other cell is joined to one that's a step nearer.
-pub spec fn is_grounded(layout: Layout, sources: Set<Cell>, steps: Map<Cell, Int>) -> Bool {
+pub spec fn is_grounded(layout: Layout, sources: Set<Cell>, steps: Steps) -> Bool {
   (every source in sources { steps.get(source) == 0 }) and every cell, count in steps {
     count >= 0
       and (sources.has(cell) or any side: Side {
@@ -19,7 +21,7 @@ pub spec fn is_grounded(layout: Layout, sources: Set<Cell>, steps: Map<Cell, Int
 }
 
 // Whatever is joined to this cell is at most one step further.
-pub spec fn has_spread(layout: Layout, steps: Map<Cell, Int>, cell: Cell) -> Bool {
+pub spec fn has_spread(layout: Layout, steps: Steps, cell: Cell) -> Bool {
   every side: Side {
     if layout.joins(cell, side) {
       steps.has(cell.neighbor(side)) and steps[cell.neighbor(side)] <= steps[cell] + 1
@@ -28,7 +30,7 @@ pub spec fn has_spread(layout: Layout, steps: Map<Cell, Int>, cell: Cell) -> Boo
 }
 
 // Air spreads from the sources as a front, one step at a time.
-pub fn measure(layout: Layout, sources: Set<Cell>) -> Map<Cell, Int> {
+pub fn measure(layout: Layout, sources: Set<Cell>) -> Steps {
   claim is_measured(layout, sources, result)
 
   var steps = Map<Cell, Int>(), front = copy sources, count = 0
@@ -47,7 +49,7 @@ pub fn measure(layout: Layout, sources: Set<Cell>) -> Map<Cell, Int> {
   steps
 }
 
-fn mark(edit steps: Map<Cell, Int>, cells: Set<Cell>, count: Int) {
+fn mark(edit steps: Steps, cells: Set<Cell>, count: Int) {
   claim every cell: Cell {
     steps.get(cell) == if cells.has(cell) { some(count) } else { (old steps).get(cell) }
   }
@@ -56,7 +58,7 @@ fn mark(edit steps: Map<Cell, Int>, cells: Set<Cell>, count: Int) {
 }
 
 // The cells that are joined to the front, and that air hasn't reached yet.
-fn next_front(layout: Layout, front: Set<Cell>, steps: Map<Cell, Int>) -> Set<Cell> {
+fn next_front(layout: Layout, front: Set<Cell>, steps: Steps) -> Set<Cell> {
   claim every cell in result {
     not steps.has(cell)
       and any side: Side { layout.joins(cell, side) and front.has(cell.neighbor(side)) }
@@ -90,13 +92,7 @@ fn next_front(layout: Layout, front: Set<Cell>, steps: Map<Cell, Int>) -> Set<Ce
   found
 }
 
-spec fn is_covered(
-  layout: Layout,
-  steps: Map<Cell, Int>,
-  found: Set<Cell>,
-  cell: Cell,
-  side: Side,
-) -> Bool {
+spec fn is_covered(layout: Layout, steps: Steps, found: Set<Cell>, cell: Cell, side: Side) -> Bool {
   not layout.joins(cell, side) or steps.has(cell.neighbor(side)) or found.has(cell.neighbor(side))
 }
 

@@ -10,26 +10,29 @@ pub const overtones: List<Int> = [2, 3, 4, 5, 6, 7, 8]
 
 pub type Units = Int where it >= 1
 
-// All that there is to hear in a honk. `muffled` is in rising order.
-pub data Voice { length: Units, muffled: List<Int> = [] }
+// All that there is to hear in a honk.
+pub data Voice { length: Units, muffled: Set<Int> = Set() }
 
 pub fn Voice.hertz(self) -> F64 { unit_hertz / F64(@length) }
 
 // There's no voice unless the air reaches the nostril.
 pub fn of(airway: Airway) -> Voice? {
   claim (result is none) == (airway.length() is none)
+  claim if result is some(voice) { airway.length() == voice.length }
   claim if result is some(voice) {
-    airway.length() == voice.length and every overtone in overtones {
+    every overtone: Int {
       voice.muffled.has(overtone)
-        == any _, branch in airway.dead_ends { muffles(voice.length, branch, overtone) }
+        == (overtones.has(overtone)
+          and any _, branch in airway.dead_ends { muffles(voice.length, branch, overtone) })
     }
   }
 
   length: Units = try airway.length()
-  Voice { length, muffled: overtones.filter(overtone => is_muffled(airway, length, overtone)) }
+  muffled = overtones.filter(overtone => is_muffled(airway, length, overtone))
+  Voice { length, muffled: Set.of(muffled) }
 }
 
-pub fn is_muffled(airway: Airway, length: Units, overtone: Int) -> Bool {
+fn is_muffled(airway: Airway, length: Units, overtone: Int) -> Bool {
   airway.dead_ends.any((_, branch) => muffles(length, branch, overtone))
 }
 

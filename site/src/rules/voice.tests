@@ -53,7 +53,7 @@ test "a voice has the pitch of the passage, and loses what any connected branch 
     ` /             \`,
     `T               N`,
   ])
-  expect of(airway.trace(layout)) == Voice { length: 4, muffled: [4, 7] }
+  expect of(airway.trace(layout)) == Voice { length: 4, muffled: Set.of([4, 7]) }
   expect Voice { length: 4 }.hertz() == 420.0
 }
 
