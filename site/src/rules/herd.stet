@@ -1,0 +1,55 @@
+// How the herd judges a honk. It only hears the voice, so it can't tell one route from another.
+import ./voice { Voice, overtones }
+
+// Where the herd stands until it has heard a honk.
+pub const farthest_paces = 100.0
+
+pub fn accepts(call: Voice, honk: Voice) -> Bool {
+  claim result
+    == (honk.length == call.length
+      and every overtone in overtones { honk.muffled.has(overtone) == call.muffled.has(overtone) })
+
+  faults(call, honk) == 0
+}
+
+// The overtones that the call muffles and the honk doesn't.
+pub fn too_loud(call: Voice, honk: Voice) -> List<Int> {
+  overtones.filter(overtone => call.muffled.has(overtone) and not honk.muffled.has(overtone))
+}
+
+// The overtones that the honk muffles and the call doesn't.
+pub fn too_quiet(call: Voice, honk: Voice) -> List<Int> { too_loud(honk, call) }
+
+// There's one for each unit that the length is out by, and two for each wrong overtone.
+pub fn faults(call: Voice, honk: Voice) -> Int {
+  wrong = overtones.count(overtone => is_wrong(call, honk, overtone))
+  (honk.length - call.length).abs() + 2 * wrong
+}
+
+fn is_wrong(call: Voice, honk: Voice, overtone: Int) -> Bool {
+  honk.muffled.has(overtone) != call.muffled.has(overtone)
+}
+
+// How far off the herd stops after it hears a honk. Each fault that's mended brings it closer, and
+// the last few count the most.
+pub fn paces_away(call: Voice, honk: Voice?) -> F64 {
+  heard = honk else return farthest_paces
+  count = F64(faults(call, heard))
+  farthest_paces * count / (count + 4.0)
+}
+
+// Whether `honk` is at least as near the call's pitch as `other`, and has no overtone wrong that
+// `other` has right.
+spec fn is_no_worse(call: Voice, honk: Voice, other: Voice) -> Bool {
+  (honk.length - call.length).abs() <= (other.length - call.length).abs()
+    and every overtone in overtones {
+      if is_wrong(call, honk, overtone) { is_wrong(call, other, overtone) }
+    }
+}
+
+// A honk that's better in some way and worse in none has fewer faults.
+pub proof fn improving_always_counts(call: Voice, before: Voice, after: Voice) {
+  require is_no_worse(call, after, before) and not is_no_worse(call, before, after)
+
+  claim faults(call, after) < faults(call, before)
+}
