@@ -41,3 +41,8 @@ pub fn Piece.turned(self) -> Piece {
 
   Piece { ..self, facing: @facing.turned(1) }
 }
+
+// The piece that opens just these sides. There's none for no sides, or for more than three.
+pub fn opening(sides: [Side]) -> Piece? {
+  all.first_where(piece => Side.all.all(side => piece.opens(side) == sides.has(side)))
+}
