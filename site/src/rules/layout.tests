@@ -5,6 +5,7 @@ fn small_layout() -> Layout { Layout(Crest.from_picture(" . S . .\nT")) }
 
 test "pieces join only where both are open" {
   var layout = small_layout()
+  layout.put(fossil, Piece { shape: :straight })
   layout.put(first, Piece { shape: :bend })
   expect layout.joined_sides(first) == [:east, :south_west]
   expect layout.joined_sides(throat) == [:north_east]
