@@ -99,3 +99,8 @@ pub fn Airway.role(self, cell: Cell) -> Role {
     none => if @from_throat.has(cell) { :blocked } else { :loose }
   }
 }
+
+// How far along its branch a piece is, or else how far from the throat.
+pub fn Airway.count_at(self, cell: Cell) -> Int? {
+  if @role(cell) == :branch { @from_passage.get(cell) } else { @from_throat.get(cell) }
+}

@@ -1,0 +1,28 @@
+.board { display: block; width: 100%; height: 100%; overflow: visible; user-select: none; }
+
+.bone { fill: var(--bone); stroke: #0003; stroke-width: 5; paint-order: stroke; }
+.socket { fill: var(--socket); stroke: var(--socket); stroke-width: 5; stroke-linejoin: round; }
+.cell { --socket: #e9d5ae; }
+.fossil { --socket: #a39ba6; }
+
+.duct { fill: none; stroke: var(--wall); stroke-width: 28; }
+.air { stroke-width: 21; transition: stroke 0.2s; }
+.passage { stroke: var(--passage); }
+.blocked { stroke: var(--blocked); }
+.loose { stroke: var(--loose); }
+.nostril { fill: var(--ink); stroke: var(--markings); stroke-width: 4; }
+
+.breath {
+  fill: none;
+  stroke: #fffb;
+  stroke-width: 6;
+  stroke-linecap: round;
+  stroke-dasharray: 0 24;
+  animation: breathe 1.2s linear infinite;
+}
+
+@keyframes breathe {
+  to { stroke-dashoffset: 24; }
+}
+
+text { fill: var(--ink); font-size: 16px; font-weight: 700; letter-spacing: 0.04em; }

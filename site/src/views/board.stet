@@ -1,0 +1,54 @@
+// The player's dinosaur, with its crest cut open.
+import ../game
+import ../rules/crest { nostril, throat }
+import ../rules/hex { Cell }
+import ./geometry
+import ./head { Head, Neck }
+import ./tube { PlacedTube }
+
+const hexagon = "M 0 -30 L 26 -15 V 15 L 0 30 L -26 15 V -15 Z"
+const windpipe = "M -15 26 L -30 52 C -56 100 -44 160 -66 240 L -130 520"
+const nasal_duct = "M 195 26 L 210 52 C 226 80 246 92 276 104"
+
+pub view Board() {
+  live frame = geometry.frame(game.level.crest)
+
+  <svg
+    class="board"
+    viewBox={@frame.view_box()}
+    preserveAspectRatio="xMidYMax meet"
+    role="group"
+    aria-label="The crest"
+  >
+    <Neck/>
+    <Head crest={game.level.crest}/>
+    <path class="bone" d={geometry.outline_path(game.level.crest)}/>
+    for cell in game.level.crest.hollow key (cell.x, cell.y) { <Socket cell={cell}/> }
+    <Ducts/>
+  </svg>
+}
+
+view Socket(cell: Cell) {
+  <g
+    id="cell_{cell.x}_{cell.y}"
+    class="cell"
+    class.fossil={game.layout.is_fossil(cell)}
+    transform="translate({geometry.center(cell).text()})"
+  >
+    <path class="socket" d={hexagon}/>
+    if game.layout.pieces.has(cell) {
+      <PlacedTube layout={game.layout} airway={game.airway} cell={cell}/>
+    }
+  </g>
+}
+
+// The ways in and out, which are part of the head and don't count toward the length.
+view Ducts() {
+  <path class="duct" d="{windpipe} {nasal_duct}"/>
+  <path class="duct air {game.airway.role(throat).name}" d={windpipe}/>
+  <path class="duct air {game.airway.role(nostril).name}" d={nasal_duct}/>
+  <path class="breath" d={windpipe}/>
+  <ellipse class="nostril" rx="21" ry="16" transform="translate(280 106) rotate(24)"/>
+  <text transform="translate(-14 138) rotate(-82)">"throat"</text>
+  <text transform="translate(204 102) rotate(30)">"nostril"</text>
+}
