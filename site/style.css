@@ -9,6 +9,7 @@
   --night: #221a2e;
   --ink: #2e1c26;
   --cream: #fff3dc;
+  --faded: #c3b4c8;
   --bone: #f9ecd0;
   --wall: #5b3430;
 
@@ -70,3 +71,11 @@ h1 { margin: 0 auto 0 0; font-size: 1.5rem; }
 
 .portrait { grid-area: portrait; position: relative; }
 .portrait > svg { position: absolute; inset: 0; }
+
+.console {
+  display: grid;
+  grid-template: "tray calls chart" / minmax(0, 29rem) minmax(12rem, 1fr) minmax(0, 31rem);
+  align-items: center;
+  gap: 1rem 2rem;
+  padding: 0.75rem max(1.25rem, 50vw - 46rem);
+}

@@ -5,6 +5,7 @@ import ./game
 import ./rules/levels
 import ./views/board { Board }
 import ./views/head { Head }
+import ./views/tray { Tray }
 
 view Page() {
   <div class="page dark coat-{game.level_index}">
@@ -20,6 +21,9 @@ view Page() {
         </section>
         <div class="portrait"><Board/></div>
       </tabs.Panel>
+      <div class="console">
+        <Tray/>
+      </div>
     </main>
   </div>
 }

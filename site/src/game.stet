@@ -1,15 +1,70 @@
 // The state of play: which dinosaur is on show, and what's in its crest.
+import extra/undo
 import ./rules/airway { trace }
+import ./rules/gesture { Gesture }
+import ./rules/hex { Cell }
 import ./rules/layout { Layout }
 import ./rules/levels
+import ./rules/tools { Tool }
 
 pub var level_index = 0
-pub var layout = Layout(levels.all[0].crest)
+pub var tool = Tool.carve
+pub var history = undo.History<Layout>.new(max_steps: 200)
+
+// A gesture changes nothing until it ends, so one that's interrupted can just be dropped.
+var kept = Layout(levels.all[0].crest)
+var gesture: Gesture? = none
 
 pub live level = levels.all[@level_index]
+pub live layout = @gesture?.preview() else @kept
 pub live airway = trace(@layout)
 
 pub fn open_level(index: Int) {
+  if index == @level_index { return }
   @level_index = index
-  @layout = Layout(@level.crest)
+  @history.clear()
+  keep(Layout(@level.crest))
+}
+
+pub fn choose_tool(chosen: Tool) { @tool = chosen }
+
+pub fn begin_gesture(with_tool: Tool, cell: Cell) { @gesture = :tapping(with_tool, @kept, cell) }
+
+pub fn move_gesture(cell: Cell) {
+  if edit @gesture is some(gesture) { gesture.move_to(cell) }
+}
+
+pub fn end_gesture() {
+  if @gesture is some(gesture) { change_to(gesture.outcome()) }
+}
+
+pub fn cancel_gesture() { @gesture = none }
+
+pub fn tap(with_tool: Tool, cell: Cell) {
+  begin_gesture(with_tool, cell)
+  end_gesture()
+}
+
+pub fn start_over() { change_to(Layout(@level.crest)) }
+
+pub fn undo_change() {
+  var earlier = copy @kept
+  @history.undo(edit earlier)
+  keep(earlier)
+}
+
+pub fn redo_change() {
+  var later = copy @kept
+  @history.redo(edit later)
+  keep(later)
+}
+
+fn change_to(changed: Layout) {
+  if changed != @kept { @history.record(@kept) }
+  keep(changed)
+}
+
+fn keep(changed: Layout) {
+  @gesture = none
+  @kept = changed
 }

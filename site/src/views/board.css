@@ -1,9 +1,13 @@
-.board { display: block; width: 100%; height: 100%; overflow: visible; user-select: none; }
+.board { display: block; width: 100%; height: 100%; overflow: visible; user-select: none; touch-action: none; }
 
 .bone { fill: var(--bone); stroke: #0003; stroke-width: 5; paint-order: stroke; }
 .socket { fill: var(--socket); stroke: var(--socket); stroke-width: 5; stroke-linejoin: round; }
-.cell { --socket: #e9d5ae; }
+.cell { --socket: #e9d5ae; cursor: pointer; }
 .fossil { --socket: #a39ba6; }
+
+@media (hover: hover) {
+  .cell:hover .socket { fill: color-mix(in oklab, var(--socket), white 35%); }
+}
 
 .duct { fill: none; stroke: var(--wall); stroke-width: 28; }
 .air { stroke-width: 21; transition: stroke 0.2s; }

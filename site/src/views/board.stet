@@ -4,6 +4,7 @@ import ../rules/crest { nostril, throat }
 import ../rules/hex { Cell }
 import ./geometry
 import ./head { Head, Neck }
+import ./pointer
 import ./tube { PlacedTube }
 
 const hexagon = "M 0 -30 L 26 -15 V 15 L 0 30 L -26 15 V -15 Z"
@@ -19,6 +20,11 @@ pub view Board() {
     preserveAspectRatio="xMidYMax meet"
     role="group"
     aria-label="The crest"
+    on.pointerdown={pointer.press(event)}
+    on.pointermove={pointer.move(event)}
+    on.pointerup={pointer.release(event)}
+    on.pointercancel={pointer.cancel(event)}
+    on.contextmenu={event.prevent_default()}
   >
     <Neck/>
     <Head crest={game.level.crest}/>

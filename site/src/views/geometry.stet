@@ -1,5 +1,5 @@
 // Where cells, tubes and a crest's outline are in the picture.
-import ../rules/crest { Crest }
+import ../rules/crest { Crest, nostril, throat }
 import ../rules/hex { Cell, Side }
 
 // These make each cell 60 across, whichever way it's crossed.
@@ -106,3 +106,31 @@ pub fn frame(crest: Crest) -> Frame {
 }
 
 pub fn Frame.view_box(self) -> Text { "{@corner.text()} {@size.text()}" }
+
+// Finds a pixel of an element in the picture, which is scaled to fit and stands at its bottom
+// middle.
+pub fn Frame.locate(self, pixel: Point, element: Point) -> Point {
+  scale = min(element.x / @size.x, element.y / @size.y)
+  spare = element - @size * scale
+  @corner + (pixel - Point { x: spare.x / 2.0, y: spare.y }) / scale
+}
+
+// A press anywhere on the head counts as the throat or the nostril, whichever is nearer.
+pub fn cell_pressed(crest: Crest, point: Point) -> Cell? {
+  cell = try nearest_cell(crest, point)
+  if not crest.hollow.has(cell) or (center(cell) - point).length() <= bone_radius {
+    cell
+  } else {
+    none
+  }
+}
+
+// A drag that only clips a cell's corner doesn't enter it.
+pub fn cell_crossed(crest: Crest, point: Point) -> Cell? {
+  cell = try nearest_cell(crest, point)
+  if (center(cell) - point).length() <= half_width + 0.5 { cell } else { none }
+}
+
+fn nearest_cell(crest: Crest, point: Point) -> Cell? {
+  (crest.hollow.keys() + [throat, nostril]).min_by(cell => (center(cell) - point).length())
+}

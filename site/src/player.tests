@@ -1,0 +1,37 @@
+// What a player does with the pointer, for the page's tests.
+import test_tabs { BrowserTab, css }
+import ./rules/answers
+import ./rules/hex { Cell }
+import ./rules/sketch { trail }
+
+pub fn point_at(tab: BrowserTab, cell: Cell) {
+  tab.point_at(css(".board"), F64(cell.x) * 30.0, F64(cell.y) * 52.0)
+}
+
+pub fn tap(tab: BrowserTab, x: Int, y: Int, times: Int = 1) {
+  point_at(tab, Cell { x, y })
+  for _ in 0..times {
+    tab.pointer_down()
+    tab.pointer_up()
+  }
+}
+
+// This leaves the pointer down.
+pub fn begin_drag(tab: BrowserTab, x: Int, y: Int, moves: Str) {
+  point_at(tab, Cell { x, y })
+  tab.pointer_down()
+  for cell in trail(Cell { x, y }, moves)[1..] { point_at(tab, cell) }
+}
+
+pub fn drag(tab: BrowserTab, x: Int, y: Int, moves: Str) {
+  begin_drag(tab, x, y, moves)
+  tab.pointer_up()
+}
+
+pub fn solve(tab: BrowserTab, name: Str, answer: Int = 0) {
+  tab.click(css(".levels [role=tab]", showing: name))
+  for one in answers.to(name)[answer] { drag(tab, one.from.x, one.from.y, one.moves) }
+}
+
+// How many of the crest's pieces are drawn as "passage", "branch", "blocked" or "loose".
+pub fn tubes(tab: BrowserTab, role: Str) -> Int { tab.count(css(".cell .trunk.{role}")) }

@@ -1,0 +1,89 @@
+import test_tabs { BrowserTab, css, open_tab }
+import ../player { begin_drag, drag, point_at, solve, tap, tubes }
+
+with test_tabs
+
+fn open_empty_crest() -> BrowserTab {
+  tab = open_tab("/")
+  tab.click("Velafrons")
+  tab
+}
+
+test "turning the hatchling's pieces lets the air through" {
+  tab = open_tab("/")
+  expect tubes(tab, "loose") == 5
+  tap(tab, 0, 0, times: 2)
+  expect tubes(tab, "blocked") == 1
+  tap(tab, 1, -1, times: 3)
+  tap(tab, 3, -1)
+  tap(tab, 6, 0)
+  expect tubes(tab, "passage") == 5
+}
+
+test "the passage is numbered from the throat, and a branch from its fork" {
+  tab = open_tab("/")
+  solve(tab, "Hypacrosaurus")
+  expect tubes(tab, "passage") == 6 and tubes(tab, "branch") == 2
+  expect tab.texts(css(".cell text")) == ["1", "2", "2", "4", "1", "3", "5", "6"]
+  expect tab.count(css("#cell_1_-1 .arm.branch")) == 1
+}
+
+test "a tube is drawn between the sides that it joins" {
+  tab = open_empty_crest()
+  drag(tab, 0, 0, "e ne")
+  expect tab.attribute(css("#cell_2_0 .trunk"), "d") == "M -30.6 0.0 C -3.0 0.0 1.5 -2.6 15.3 -26.5"
+}
+
+test "a fast drag carves the cells that it skips, at any size of window" {
+  tab = open_empty_crest()
+  tab.resize(each(1280, 390), 800)
+  point_at(tab, Cell { x: 0, y: 0 })
+  tab.pointer_down()
+  point_at(tab, Cell { x: 6, y: 0 })
+  tab.pointer_up()
+  expect tubes(tab, "passage") == 4
+}
+
+test "pieces from the tray can be placed and erased" {
+  tab = open_empty_crest()
+  for (label, x) in [("Bend", 0), ("Straight", 2), ("Straight", 4), ("Bend", 6)] {
+    tab.click(label)
+    tap(tab, x, 0)
+  }
+
+  expect tubes(tab, "passage") == 4
+  tab.click("Erase")
+  tap(tab, 2, 0)
+  expect tubes(tab, "blocked") == 1 and tubes(tab, "loose") == 2
+  tab.click("Carve")
+  tab.right_click(css("#cell_4_0"))
+  expect tubes(tab, "loose") == 1
+}
+
+test "a whole drag is one step to undo, and so is starting over" {
+  tab = open_empty_crest()
+  drag(tab, -1, 1, "ne e e e")
+  tab.click("Start over")
+  tab.click("Start over")
+  expect tubes(tab, "passage") == 0
+  tab.click("Undo")
+  expect tubes(tab, "passage") == 4
+  tab.click("Undo")
+  expect tab.count(css(".cell .trunk")) == 0 and tab.is_disabled("Undo")
+  tab.click("Redo")
+  expect tubes(tab, "passage") == 4
+  tab.click("Hatchling")
+  expect tab.is_disabled("Undo")
+}
+
+test "a second finger is ignored, and an interrupted drag changes nothing" {
+  tab = open_empty_crest()
+  tab.finger_down(css(".board"), 0.0, 0.0)
+  tab.finger_move(css(".board"), 60.0, 0.0)
+  tab.finger_down(css(".board"), 150.0, -52.0, finger: 2)
+  tab.finger_up(finger: 2)
+  tab.finger_move(css(".board"), 120.0, 0.0)
+  expect tubes(tab, "blocked") == 3 and tubes(tab, "loose") == 0
+  tab.cancel_touch()
+  expect tubes(tab, "blocked") == 0 and tab.is_disabled("Undo")
+}
