@@ -79,3 +79,19 @@ h1 { margin: 0 auto 0 0; font-size: 1.5rem; }
   gap: 1rem 2rem;
   padding: 0.75rem max(1.25rem, 50vw - 46rem);
 }
+
+.calls { grid-area: calls; display: grid; justify-content: center; gap: 0.7rem; }
+
+.honk {
+  height: auto;
+  padding: 0.9rem 2.4rem;
+  border: 0;
+  border-radius: 3rem;
+  background: var(--passage);
+  box-shadow: 0 5px 0 #b46a1c;
+  color: var(--ink);
+  font: italic 700 2rem / 1.1 var(--font-heading);
+}
+
+.honk:hover { background: #ffc463; }
+.honk:active { translate: 0 3px; box-shadow: 0 2px 0 #b46a1c; }

@@ -1,17 +1,30 @@
 // A game in which the player plumbs a duck-billed dinosaur's crest, until its honk matches its
 // herd's.
+import icons { Icon }
 import widgets/tabs
+import ./calls
+import ./sound/speaker { Speaker, WebSpeaker }
 import ./game
 import ./rules/levels
 import ./views/board { Board }
 import ./views/head { Head }
 import ./views/tray { Tray }
 
+with Speaker = WebSpeaker {}
+
 view Page() {
   <div class="page dark coat-{game.level_index}">
     <header>
       <h1>"Plumb a Dinosaur’s Crest"</h1>
       <LevelTabs/>
+      <button
+        class="ghost icon"
+        aria-label="Mute"
+        aria-pressed={calls.is_muted}
+        on.click={calls.toggle_mute()}
+      >
+        <Icon name={if calls.is_muted { icons.volume_x } else { icons.volume_2 }}/>
+      </button>
     </header>
     <main>
       <tabs.Panel id="levels" class="stage">
@@ -23,6 +36,7 @@ view Page() {
       </tabs.Panel>
       <div class="console">
         <Tray/>
+        <CallButtons/>
       </div>
     </main>
   </div>
@@ -44,4 +58,11 @@ view LevelTabs() {
       <span class="sr-only">{levels.all[index].name}</span>
     }
   </tabs.Tabs>
+}
+
+view CallButtons() {
+  <div class="calls">
+    <button class="primary honk" on.click={game.sound_honk()}>"Honk!"</button>
+    <button class="ghost" on.click={game.listen()}><Icon name={icons.ear}/>"Hear the herd"</button>
+  </div>
 }

@@ -1,5 +1,8 @@
 // The state of play: which dinosaur is on show, and what's in its crest.
 import extra/undo
+import ./calls
+import ./rules/herd
+import ./rules/voice { Voice }
 import ./rules/airway { trace }
 import ./rules/gesture { Gesture }
 import ./rules/hex { Cell }
@@ -7,6 +10,9 @@ import ./rules/layout { Layout }
 import ./rules/levels
 import ./rules/tools { Tool }
 
+pub type Heard = nothing | honk(Voice?)
+
+pub var heard = Heard.nothing
 pub var level_index = 0
 pub var tool = Tool.carve
 pub var history = undo.History<Layout>.new(max_steps: 200)
@@ -18,12 +24,28 @@ var gesture: Gesture? = none
 pub live level = levels.all[@level_index]
 pub live layout = @gesture?.preview() else @kept
 pub live airway = trace(@layout)
+pub live honk = voice.of(@airway)
+
+pub live paces = if @heard is :honk(last) {
+  herd.paces_away(@level.call, last)
+} else {
+  herd.farthest_paces
+}
 
 pub fn open_level(index: Int) {
   if index == @level_index { return }
   @level_index = index
   @history.clear()
+  @heard = :nothing
   keep(Layout(@level.crest))
+  listen()
+}
+
+pub fn listen() { calls.herd_calls(@level.call, @paces) }
+
+pub fn sound_honk() {
+  @heard = :honk(@honk)
+  calls.exchange(@honk, @level.call)
 }
 
 pub fn choose_tool(chosen: Tool) { @tool = chosen }
@@ -66,5 +88,7 @@ fn change_to(changed: Layout) {
 
 fn keep(changed: Layout) {
   @gesture = none
+  before = @honk
   @kept = changed
+  if @honk is some(after) and before != after { calls.toot(after) }
 }

@@ -1,0 +1,67 @@
+import test_tabs { open_tab, wait }
+import ./player { drag, solve, tap }
+import ./sound/ear { multiples_heard }
+
+with test_tabs, Speaker = SilentSpeaker {}
+
+type SilentSpeaker {}
+
+SilentSpeaker is Speaker {
+  fn play(self, _samples: [F32], _placing: Placing) {}
+}
+
+fn last_sound() -> List<F32> { Speaker.play.calls[Speaker.play.calls.size - 1].args.samples }
+
+test "the honk is the crest's, and the answer is the herd's" {
+  tab = open_tab("/")
+  tab.click("Hypacrosaurus")
+  drag(tab, 0, 0, "e e e")
+  drag(tab, 2, 0, "ne")
+  tab.click("Honk!")
+  expect multiples_heard(last_sound(), 420.0) == [1, 2, 3, 5, 6, 7, 8]
+  wait(2s)
+  expect multiples_heard(last_sound(), 280.0) == [1, 2, 4, 5, 6, 7, 8]
+}
+
+test "either right route sounds just like the herd, with or without a loose piece" {
+  tab = open_tab("/")
+  solve(tab, "Hypacrosaurus", answer: each(0, 1))
+  tab.click("Hear the herd")
+  call = last_sound()
+  tab.click("Honk!")
+  expect last_sound() == call
+  tab.click("Dead end")
+  tap(tab, -1, -1)
+  tab.click("Honk!")
+  expect last_sound() == call
+}
+
+test "an old herd doesn't answer after the player has moved on" {
+  tab = open_tab("/")
+  tab.click("Honk!")
+  tab.click("Velafrons")
+  wait(5s)
+  expect Speaker.play.calls.size == 2 and multiples_heard(last_sound(), 210.0).size == 8
+}
+
+test "nothing plays before a press, or while the sound is off" {
+  tab = open_tab("/")
+  wait(5s)
+  expect Speaker.play.calls.is_empty()
+  tab.click("Mute")
+  tab.click("Honk!")
+  wait(5s)
+  expect last_sound() == [0.0]
+  tab.click("Mute")
+  tab.click("Hear the herd")
+  expect multiples_heard(last_sound(), 336.0).size == 8
+}
+
+test "a change toots only if it changes the voice" {
+  tab = open_tab("/")
+  tab.click("Velafrons")
+  drag(tab, 0, 0, "e e e")
+  expect Speaker.play.calls.size == 2 and multiples_heard(last_sound(), 420.0).size == 8
+  drag(tab, 4, -2, "e")
+  expect Speaker.play.calls.size == 2
+}

@@ -1,0 +1,57 @@
+// Plays samples through the browser. It's a port so that tests can listen in.
+import browser
+import ./synth
+
+// `pan` runs from -1 on the left to 1 on the right. `echo` is how much comes back off the valley's
+// walls.
+pub data Placing { volume: F64, pan: F64, echo: F64 }
+
+pub port Speaker {
+  // This fades out whatever was playing.
+  play(samples: [F32], placing: Placing)
+}
+
+var audio: AudioContext? = none
+var playing: GainNode? = none
+
+pub data WebSpeaker {}
+
+pub WebSpeaker is Speaker {
+  fn play(self, samples: [F32], placing: Placing) {
+    // A browser allows sound only after a press, so the context is made for the first sound.
+    if speaker.audio is none and window.supports("AudioContext") { speaker.audio = AudioContext() }
+    context = speaker.audio else return
+    if context.state != :running { wake(context) }
+    if speaker.playing is some(earlier) {
+      earlier.gain.set_target_at_time(0, context.current_time, 0.02)
+    }
+
+    buffer = AudioBuffer(length: samples.size, sample_rate: synth.sample_rate)
+    buffer.copy_to_channel(samples, 0)
+    source = AudioBufferSourceNode(context, buffer: buffer)
+    output = GainNode(context, gain: placing.volume)
+    add_path(source, output, 0.0, 1.0, placing.pan)
+    add_path(source, output, 0.27, placing.echo, -placing.pan)
+    add_path(source, output, 0.61, placing.echo * placing.echo, placing.pan)
+    output.connect(context.destination)
+    source.start()
+    speaker.playing = output
+  }
+}
+
+// A phone suspends a page's sound, as during a call, and doesn't start it again by itself.
+action wake(context: AudioContext) {
+  restart if running
+
+  await context.resume() catch _ { return }
+}
+
+// Adds one of the ways by which a sound reaches the ear.
+fn add_path(source: AudioNode, output: AudioNode, delay: F64, volume: F64, pan: F64) {
+  context = source.context
+  source
+    .connect(DelayNode(context, delay_time: delay))
+    .connect(GainNode(context, gain: volume))
+    .connect(StereoPannerNode(context, pan: pan))
+    .connect(output)
+}
