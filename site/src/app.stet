@@ -8,6 +8,7 @@ import ./game
 import ./rules/levels
 import ./views/board { Board }
 import ./views/head { Head }
+import ./views/chart { Chart }
 import ./views/tray { Tray }
 
 with Speaker = WebSpeaker {}
@@ -37,6 +38,7 @@ view Page() {
       <div class="console">
         <Tray/>
         <CallButtons/>
+        <Chart/>
       </div>
     </main>
   </div>

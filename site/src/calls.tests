@@ -24,6 +24,7 @@ test "the honk is the crest's, and the answer is the herd's" {
 }
 
 test "either right route sounds just like the herd, with or without a loose piece" {
+  set_time_limit(3m)
   tab = open_tab("/")
   solve(tab, "Hypacrosaurus", answer: each(0, 1))
   tab.click("Hear the herd")

@@ -1,0 +1,111 @@
+// Compares the honk with the herd's call: first the pitch, and then the overtones.
+import ../game
+import ../rules/voice { Voice }
+import ../sound/synth
+
+const column_width = 48.0
+const baseline = 80.0
+const tallest_bar = 72.0
+
+// Each length of dead end that the crest has, longest first.
+live branches = Set.of(game.airway.dead_ends.values()).keys().sorted().reversed()
+
+pub view Chart() {
+  <section class="chart" aria-label="Your honk and the herd’s call">
+    <div class="pitches">
+      <Pitch who="herd" label="Herd" sound={game.level.call}/>
+      <Pitch who="you" label="You" sound={game.honk}/>
+    </div>
+    <svg viewBox="20 0 400 99" role="group" aria-label="Overtones">
+      if game.honk is some(honk) {
+        for branch in @branches { <Notches honk={honk} branch={branch}/> }
+      }
+      for multiple in [1] + voice.overtones { <Column multiple={multiple}/> }
+    </svg>
+    <p class="sums">{sums()}</p>
+  </section>
+}
+
+view Pitch(who: Literal, label: Str, sound: Voice?) {
+  live longest = max(game.level.call.length + 4, game.honk?.length else 0)
+
+  <p class="pitch {who}">
+    <strong>{label}</strong>
+    if sound is some(voice) {
+      <span class="units">
+        for _ in 0..voice.length { <i style.width="{100.0 / F64(@longest)}%"></i> }
+      </span>
+      <span class="figures">"{voice.length} units · {voice.hertz().to_fixed(0)} Hz"</span>
+    } else {
+      <span class="silent">"No air reaches the nostril yet"</span>
+    }
+  </p>
+}
+
+// The herd's level is an outline, for the player's bar to fill.
+view Column(multiple: Int) {
+  live is_wanted_muffled = game.level.call.muffled.has(multiple)
+  live is_wrong = game.honk is some(honk) and honk.muffled.has(multiple) != @is_wanted_muffled
+  live outline_height = 2.0 + tallest_bar * level(game.level.call, multiple)
+  live name = if multiple == 1 { "pitch" } else { "×{multiple}" }
+
+  <g
+    class="column"
+    class.wrong={@is_wrong}
+    role="img"
+    aria-label="{@name}: {describe(multiple)}"
+    transform="translate({F64(multiple) * column_width} {baseline})"
+  >
+    <rect
+      class="yours"
+      x="-11"
+      width="22"
+      y={-tallest_bar}
+      height={tallest_bar}
+      style.transform="scaleY({level(game.honk, multiple).round_to(3)})"
+    />
+    <path class="wanted" d="M -13 0 v -{@outline_height.to_fixed(1)} h 26 V 0"/>
+    if @is_wanted_muffled { <text class="hush" y="-10">"muffle"</text> }
+    <text class="name" y="15">{@name}</text>
+  </g>
+}
+
+// A band for each note that a dead end swallows. An overtone is muffled if its middle is in one.
+view Notches(honk: Voice, branch: Int) {
+  for index, notch in voice.notches(honk.length, branch) key index {
+    <g class="notch" transform="translate({notch * column_width} 0)" aria-hidden="true">
+      <rect x={-column_width / 3.0} width={column_width * 2.0 / 3.0} height={baseline} rx="6"/>
+      <circle cy="12" r="9"/>
+      <text y="16">"{branch}"</text>
+    </g>
+  }
+}
+
+fn level(sound: Voice?, multiple: Int) -> F64 { synth.strength(sound else return 0.0, multiple) }
+
+fn describe(multiple: Int) -> Text {
+  "{state(game.level.call, multiple)} for the herd, {state(game.honk, multiple)} for you"
+}
+
+fn state(sound: Voice?, multiple: Int) -> Text {
+  heard = sound else return "silent"
+  if heard.muffled.has(multiple) { "muffled" } else { "ringing" }
+}
+
+fn sums() -> Text {
+  if game.honk is some(honk) and not @branches.is_empty() {
+    "Dead ends: " + @branches.map(branch => division(honk.length, branch)).join(", ")
+  } else {
+    "Passage ÷ dead end = the overtone that it muffles"
+  }
+}
+
+fn division(length: Int, branch: Int) -> Text {
+  answer = if length % branch == 0 {
+    "= {length / branch}"
+  } else {
+    "≈ {(F64(length) / F64(branch)).to_fixed(1)}"
+  }
+
+  "{length} ÷ {branch} {answer}"
+}
