@@ -67,8 +67,9 @@ h1 { margin: 0 auto 0 0; font-size: 1.5rem; }
 
 .story { grid-area: story; z-index: 1; padding: 1.1rem 1.5rem 0 1rem; }
 .story h2 { margin: 0 0 0.25rem; font: italic 700 2rem var(--font-heading); }
-.story p { max-width: 30rem; margin: 0; font-size: 1rem; line-height: 1.45; }
+.story > p { max-width: 30rem; margin: 0; font-size: 1rem; line-height: 1.45; }
 
+.distance { grid-area: valley; position: relative; }
 .portrait { grid-area: portrait; position: relative; }
 .portrait > svg { position: absolute; inset: 0; }
 

@@ -10,6 +10,8 @@ import ./views/board { Board }
 import ./views/head { Head }
 import ./views/chart { Chart }
 import ./views/tray { Tray }
+import ./views/valley { Valley }
+import ./views/verdict { Verdict }
 
 with Speaker = WebSpeaker {}
 
@@ -32,7 +34,9 @@ view Page() {
         <section class="story">
           <h2>{game.level.name}</h2>
           <p>{game.level.story}</p>
+          <Verdict/>
         </section>
+        <div class="distance"><Valley/></div>
         <div class="portrait"><Board/></div>
       </tabs.Panel>
       <div class="console">

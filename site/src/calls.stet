@@ -13,6 +13,7 @@ const nearby = Placing { volume: 0.8, pan: -0.2, echo: 0.18 }
 pub type Caller = nobody | player | herd
 
 pub var caller = Caller.nobody
+pub var honk_count = 0
 pub var is_muted = false
 
 pub fn toggle_mute() {
@@ -25,6 +26,7 @@ pub fn toggle_mute() {
 pub fn exchange(honk: Voice?, call: Voice) {
   play(if honk is some(voice) { synth.honk(voice, honk_seconds) } else { synth.puff() }, nearby)
   @caller = :player
+  @honk_count += 1
   herd_calls(call, herd.paces_away(call, honk), after: turn_time)
 }
 

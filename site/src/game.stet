@@ -26,6 +26,8 @@ pub live layout = @gesture?.preview() else @kept
 pub live airway = trace(@layout)
 pub live honk = voice.of(@airway)
 
+pub live is_accepted = @heard is :honk(some(last)) and herd.accepts(@level.call, last)
+
 pub live paces = if @heard is :honk(last) {
   herd.paces_away(@level.call, last)
 } else {

@@ -30,3 +30,12 @@
 }
 
 text { fill: var(--ink); font-size: 16px; font-weight: 700; letter-spacing: 0.04em; }
+
+/* A honk runs through the tubes that are connected to the throat. */
+.blowing .cell :global(:is(.air, .bulb):not(.loose)) {
+  animation: ring 0.45s calc(var(--steps) * 25ms) 2;
+}
+
+@keyframes ring {
+  40% { stroke: white; }
+}

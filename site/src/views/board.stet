@@ -1,9 +1,10 @@
 // The player's dinosaur, with its crest cut open.
+import ../calls
 import ../game
 import ../rules/crest { nostril, throat }
 import ../rules/hex { Cell }
 import ./geometry
-import ./head { Head, Neck }
+import ./head { Head, Neck, SoundWaves }
 import ./pointer
 import ./tube { PlacedTube }
 
@@ -13,9 +14,11 @@ const nasal_duct = "M 195 26 L 210 52 C 226 80 246 92 276 104"
 
 pub view Board() {
   live frame = geometry.frame(game.level.crest)
+  live is_blowing = calls.caller == :player
 
   <svg
     class="board"
+    class.blowing={@is_blowing}
     viewBox={@frame.view_box()}
     preserveAspectRatio="xMidYMax meet"
     role="group"
@@ -31,6 +34,7 @@ pub view Board() {
     <path class="bone" d={geometry.outline_path(game.level.crest)}/>
     for cell in game.level.crest.hollow key (cell.x, cell.y) { <Socket cell={cell}/> }
     <Ducts/>
+    if @is_blowing and game.honk is not none { <SoundWaves key={calls.honk_count}/> }
   </svg>
 }
 
@@ -38,6 +42,7 @@ view Socket(cell: Cell) {
   <g
     id="cell_{cell.x}_{cell.y}"
     class="cell"
+    style.--steps="{game.airway.from_throat.get(cell) else 0}"
     class.fossil={game.layout.is_fossil(cell)}
     transform="translate({geometry.center(cell).text()})"
   >

@@ -22,3 +22,19 @@
   95%, 100% { transform: none; }
   97.5% { transform: scaleY(0.08); }
 }
+
+.wave {
+  fill: none;
+  stroke: var(--cream);
+  stroke-width: 8;
+  stroke-linecap: round;
+  opacity: 0;
+  pointer-events: none;
+  animation: spread 0.95s ease-out;
+}
+
+@keyframes spread {
+  from { scale: 0.15; opacity: 1; }
+  60% { opacity: 0.7; }
+  to { scale: 1.7; }
+}

@@ -42,3 +42,16 @@ pub view Head(crest: Crest) {
   </g>
   <path class="crest" d={geometry.outline_path(crest)}/>
 }
+
+// Rings of sound that spread from the nostril.
+pub view SoundWaves(size: F64 = 1.0) {
+  <g transform="translate(290 104) scale({size})">
+    for ring in 0..4 {
+      <path
+        class="wave"
+        d="M 110 -100 A 150 150 0 0 1 146 30"
+        style.animation-delay="{ring * 170}ms"
+      />
+    }
+  </g>
+}

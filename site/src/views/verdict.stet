@@ -1,0 +1,53 @@
+// Says what the herd made of the last honk, and what to try next.
+import icons { Icon }
+import ../game
+import ../rules/herd
+import ../rules/levels
+import ../rules/voice { Voice }
+
+pub view Verdict() {
+  <div class="verdict" class.accepted={game.is_accepted}>
+    <p role="status"><strong>{headline()}</strong>" "{advice()}</p>
+    if game.is_accepted and game.level_index + 1 < levels.all.size {
+      <button on.click={game.open_level(game.level_index + 1)}>
+        "Next dinosaur"<Icon name={icons.arrow_right}/>
+      </button>
+    }
+  </div>
+}
+
+fn headline() -> Text {
+  if game.is_accepted {
+    "The herd knows you!"
+  } else {
+    "The herd is {game.paces.to_fixed(0)} paces away."
+  }
+}
+
+fn advice() -> Text {
+  match game.heard {
+    :nothing => "Honk to call it closer."
+    :honk(last) if last != game.honk => "Your voice has changed, so honk again."
+    :honk(none) => "That was just a puff. The air has to reach the nostril."
+    :honk(some(honk)) => advice_on(game.level.call, honk)
+  }
+}
+
+// The pitch comes first, since changing it changes what the dead ends muffle.
+fn advice_on(call: Voice, honk: Voice) -> Text {
+  gap = (call.length - honk.length).abs().with_noun("unit", "units")
+  if honk.length < call.length { return "Too high. Make the passage {gap} longer." }
+  if honk.length > call.length { return "Too deep. Make the passage {gap} shorter." }
+
+  var fixes = List<Text>()
+  (too_loud, too_quiet) = (herd.too_loud(call, honk), herd.too_quiet(call, honk))
+  if not too_loud.is_empty() { fixes.push("muffle {names(too_loud)}") }
+  if not too_quiet.is_empty() { fixes.push("let {names(too_quiet)} ring") }
+  if fixes.is_empty() {
+    "That’s its call exactly."
+  } else {
+    "The pitch is right. Now {fixes.join(", and ")}."
+  }
+}
+
+fn names(overtones: [Int]) -> Text { overtones.map(overtone => "×{overtone}").join(" and ") }
