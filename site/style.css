@@ -54,7 +54,19 @@ h1 { margin: 0 auto 0 0; font-size: 1.5rem; }
 .levels [role="tab"] { position: relative; height: auto; margin: 0; padding: 0.2rem 0.3rem; border: 0; border-radius: 10px; }
 .levels [role="tab"]:hover { background: #fff1; }
 .levels [role="tab"][aria-selected="true"] { background: #fff2; box-shadow: inset 0 0 0 2px var(--passage); }
-.levels svg { width: 3.3rem; height: 2.4rem; }
+.levels [class*="coat-"] { width: 3.3rem; height: 2.4rem; }
+
+.won {
+  position: absolute;
+  inset: 2px 2px auto auto;
+  display: grid;
+  padding: 2px;
+  border-radius: 50%;
+  background: var(--branch);
+  color: var(--ink);
+  font-size: 0.65rem;
+  stroke-width: 4;
+}
 
 .stage {
   display: grid;

@@ -62,6 +62,9 @@ view LevelTabs() {
         <Head crest={levels.all[index].crest}/>
       </svg>
       <span class="sr-only">{levels.all[index].name}</span>
+      if game.is_won(levels.all[index]) {
+        <span class="won"><Icon name={icons.check}/><span class="sr-only">"(reunited)"</span></span>
+      }
     }
   </tabs.Tabs>
 }

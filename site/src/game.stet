@@ -1,5 +1,7 @@
 // The state of play: which dinosaur is on show, and what's in its crest.
+import storage
 import extra/undo
+import ./rules/progress { Progress }
 import ./calls
 import ./rules/herd
 import ./rules/voice { Voice }
@@ -12,16 +14,24 @@ import ./rules/tools { Tool }
 
 pub type Heard = nothing | honk(Voice?)
 
+live saved = storage.slot("progress", Progress {}, on.outside_change: follow_other_tab())
+
 pub var heard = Heard.nothing
-pub var level_index = 0
+
+pub var level_index = if 0 <= @saved.value.last_open < levels.all.size {
+  @saved.value.last_open
+} else {
+  0
+}
+
 pub var tool = Tool.carve
 pub var history = undo.History<Layout>.new(max_steps: 200)
 
 // A gesture changes nothing until it ends, so one that's interrupted can just be dropped.
-var kept = Layout(levels.all[0].crest)
 var gesture: Gesture? = none
 
 pub live level = levels.all[@level_index]
+live kept = @saved.value.layout(@level)
 pub live layout = @gesture?.preview() else @kept
 pub live airway = trace(@layout)
 pub live honk = voice.of(@airway)
@@ -39,14 +49,19 @@ pub fn open_level(index: Int) {
   @level_index = index
   @history.clear()
   @heard = :nothing
-  keep(Layout(@level.crest))
+  @gesture = none
+  @saved.change(it => it.last_open = index)
   listen()
 }
+
+pub fn is_won(dinosaur: levels.Level) -> Bool { @saved.value.is_won(dinosaur) }
 
 pub fn listen() { calls.herd_calls(@level.call, @paces) }
 
 pub fn sound_honk() {
   @heard = :honk(@honk)
+  current = @level
+  if @is_accepted { @saved.change(it => it.win(current)) }
   calls.exchange(@honk, @level.call)
 }
 
@@ -91,6 +106,13 @@ fn change_to(changed: Layout) {
 fn keep(changed: Layout) {
   @gesture = none
   before = @honk
-  @kept = changed
+  current = @level
+  @saved.change(it => it.keep(current, changed))
   if @honk is some(after) and before != after { calls.toot(after) }
+}
+
+// Finishing a gesture or undoing a step would now wipe out what the other tab did.
+fn follow_other_tab() {
+  @gesture = none
+  @history.clear()
 }

@@ -1,0 +1,52 @@
+import test_tabs { css, open_blank_tab, open_tab }
+import ./player { begin_drag, drag, solve, tubes }
+
+with test_tabs
+
+test "a reload keeps the dinosaur, its pieces, and which herds were won" {
+  tab = open_tab("/")
+  solve(tab, "Hatchling")
+  expect tab.count(css(".won")) == 0
+  tab.click("Honk!")
+  tab.click("Next dinosaur")
+  drag(tab, 0, 0, "e e e")
+  tab.click("Honk!")
+  tab.reload()
+  expect tab.texts(css(".story h2")) == ["Velafrons"] and tubes(tab, "passage") == 4
+  expect tab.count(css(".won")) == 1
+  tab.click("Hatchling (reunited)")
+  expect tubes(tab, "passage") == 5
+}
+
+test "two tabs don't wipe out each other's work, by a drag or by Undo" {
+  first = open_tab("/")
+  first.click("Velafrons")
+  second = open_tab("/")
+  drag(first, 0, 0, "e")
+  begin_drag(first, 2, 0, "ne")
+  drag(second, 2, 0, "e e")
+  first.pointer_up()
+  expect tubes(first, "passage") == 4 and tubes(second, "passage") == 4
+  expect first.is_disabled("Undo")
+}
+
+test "saved nonsense can't put a piece outside the crest or change a fossil" {
+  outside = `{"cell":{"x":-2,"y":0},"piece":{"shape":"bend"}}`
+  on_fossil = `{"cell":{"x":0,"y":0},"piece":{"shape":"dead_end"}}`
+  inside = `{"cell":{"x":2,"y":0},"piece":{"shape":"bend"}}`
+  tab = open_blank_tab()
+  tab.store(
+    :local,
+    "progress",
+    `{"last_open":99,"work":{"Hatchling":{"pieces":[` + "{outside},{on_fossil},{inside}" + `]}}}`,
+  )
+  tab.visit("/")
+  expect tab.count(css(".cell .trunk")) == 6 and tab.count(css(".cell .bulb")) == 0
+}
+
+test "the game can be played when nothing can be saved" {
+  tab = open_tab("/")
+  tab.set_storage_full(true)
+  solve(tab, "Hypacrosaurus")
+  expect tubes(tab, "passage") == 6 and tubes(tab, "branch") == 2
+}
