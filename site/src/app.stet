@@ -5,6 +5,8 @@ import widgets/tabs
 import ./calls
 import ./sound/speaker { Speaker, WebSpeaker }
 import ./game
+import ./keys
+import ./views/help { Help }
 import ./rules/levels
 import ./views/board { Board }
 import ./views/head { Head }
@@ -16,7 +18,9 @@ import ./views/verdict { Verdict }
 with Speaker = WebSpeaker {}
 
 view Page() {
-  <div class="page dark coat-{game.level_index}">
+  var shows_help = false
+
+  <div class="page dark coat-{game.level_index}" on.keydown={keys.press(event)}>
     <header>
       <h1>"Plumb a Dinosaur’s Crest"</h1>
       <LevelTabs/>
@@ -27,6 +31,9 @@ view Page() {
         on.click={calls.toggle_mute()}
       >
         <Icon name={if calls.is_muted { icons.volume_x } else { icons.volume_2 }}/>
+      </button>
+      <button class="ghost icon" aria-label="How to play" on.click={@shows_help = true}>
+        <Icon name={icons.circle_help}/>
       </button>
     </header>
     <main>
@@ -45,6 +52,7 @@ view Page() {
         <Chart/>
       </div>
     </main>
+    if @shows_help { <Help on.close={@shows_help = false}/> }
   </div>
 }
 

@@ -25,6 +25,7 @@ pub var level_index = if 0 <= @saved.value.last_open < levels.all.size {
 }
 
 pub var tool = Tool.carve
+pub var last_tapped: Cell? = none
 pub var history = undo.History<Layout>.new(max_steps: 200)
 
 // A gesture changes nothing until it ends, so one that's interrupted can just be dropped.
@@ -59,6 +60,7 @@ pub fn is_won(dinosaur: levels.Level) -> Bool { @saved.value.is_won(dinosaur) }
 pub fn listen() { calls.herd_calls(@level.call, @paces) }
 
 pub fn sound_honk() {
+  end_gesture()
   @heard = :honk(@honk)
   current = @level
   if @is_accepted { @saved.change(it => it.win(current)) }
@@ -67,14 +69,19 @@ pub fn sound_honk() {
 
 pub fn choose_tool(chosen: Tool) { @tool = chosen }
 
-pub fn begin_gesture(with_tool: Tool, cell: Cell) { @gesture = :tapping(with_tool, @kept, cell) }
+pub fn begin_gesture(with_tool: Tool, cell: Cell) {
+  @last_tapped = none
+  @gesture = :tapping(with_tool, @kept, cell)
+}
 
 pub fn move_gesture(cell: Cell) {
   if edit @gesture is some(gesture) { gesture.move_to(cell) }
 }
 
 pub fn end_gesture() {
-  if @gesture is some(gesture) { change_to(gesture.outcome()) }
+  ended = @gesture else return
+  if ended is :tapping(_, _, cell) { @last_tapped = cell }
+  change_to(ended.outcome())
 }
 
 pub fn cancel_gesture() { @gesture = none }
@@ -87,6 +94,7 @@ pub fn tap(with_tool: Tool, cell: Cell) {
 pub fn start_over() { change_to(Layout(@level.crest)) }
 
 pub fn undo_change() {
+  if @gesture is not none { return cancel_gesture() }
   var earlier = copy @kept
   @history.undo(edit earlier)
   keep(earlier)

@@ -17,6 +17,11 @@ pub fn Tool.label(self) -> Str {
   }
 }
 
+pub fn Tool.next(self) -> Tool {
+  index = all.find(self) else panic("every tool is listed")
+  all[(index + 1) % all.size]
+}
+
 // A tap turns a piece, unless the tool has something else to do there.
 pub fn Tool.tap(self, edit layout: Layout, cell: Cell) {
   present = layout.pieces.get(cell)?.shape.kind

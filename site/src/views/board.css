@@ -5,6 +5,16 @@
 .cell { --socket: #e9d5ae; cursor: pointer; }
 .fossil { --socket: #a39ba6; }
 
+.cell:focus { outline: none; }
+.cell:focus-visible .socket { stroke: #2447d8; }
+
+.piece { pointer-events: none; }
+.turned { animation: turn 0.16s ease-out; }
+
+@keyframes turn {
+  from { rotate: -60deg; }
+}
+
 @media (hover: hover) {
   .cell:hover .socket { fill: color-mix(in oklab, var(--socket), white 35%); }
 }

@@ -3,6 +3,7 @@ import ../calls
 import ../game
 import ../rules/crest { nostril, throat }
 import ../rules/hex { Cell }
+import ./cursor
 import ./geometry
 import ./head { Head, Neck, SoundWaves }
 import ./pointer
@@ -42,15 +43,37 @@ view Socket(cell: Cell) {
   <g
     id="cell_{cell.x}_{cell.y}"
     class="cell"
+    role="button"
+    aria-label="{position(cell)}: {contents(cell)}"
+    tabindex={if cursor.cell == cell { 0 } else { -1 }}
+    on.focus={cursor.follow_focus(cell)}
+    on.keydown={cursor.press(event)}
     style.--steps="{game.airway.from_throat.get(cell) else 0}"
     class.fossil={game.layout.is_fossil(cell)}
     transform="translate({geometry.center(cell).text()})"
   >
     <path class="socket" d={hexagon}/>
-    if game.layout.pieces.has(cell) {
-      <PlacedTube layout={game.layout} airway={game.airway} cell={cell}/>
+    if game.layout.pieces.get(cell) is some(piece) {
+      // The key makes each turn play its animation afresh.
+      <g key={piece.facing.name} class="piece" class.turned={game.last_tapped == cell}>
+        <PlacedTube layout={game.layout} airway={game.airway} cell={cell}/>
+      </g>
     }
   </g>
+}
+
+// Rows are counted from the bottom, and cells from the left.
+fn position(cell: Cell) -> Text {
+  place = game.level.crest.hollow.keys().count(other => other.y == cell.y and other.x <= cell.x)
+  "Row {1 - cell.y}, cell {place}"
+}
+
+fn contents(cell: Cell) -> Text {
+  piece = game.layout.pieces.get(cell) else return "empty"
+  fossil = if game.layout.is_fossil(cell) { " fossil" } else { "" }
+  sides = piece.open_sides().map(side => side.label).join(" and ")
+  count = if game.airway.count_at(cell) is some(steps) { " {steps}" } else { "" }
+  "{piece.shape.kind.label}{fossil}, open {sides}, {game.airway.role(cell).name}{count}"
 }
 
 // The ways in and out, which are part of the head and don't count toward the length.

@@ -17,7 +17,6 @@
 .tools button[aria-pressed="true"] { background: #fff2; box-shadow: inset 0 0 0 2px var(--passage); }
 
 .picture { display: grid; place-items: center; height: 2.4rem; font-size: 1.4rem; }
-.sample { width: 2.4rem; height: 2.4rem; }
 
 .history { order: 1; display: flex; justify-content: center; }
 p { margin: 0; color: var(--faded); font-size: 0.8rem; text-align: center; }

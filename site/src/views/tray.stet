@@ -4,7 +4,7 @@ import ../game
 import ../rules/hex { Side }
 import ../rules/piece { Kind }
 import ../rules/tools { Tool }
-import ./tube { Tube }
+import ./tube { SampleTube }
 
 table sample_sides(kind: Kind) -> List<Side> {
   :straight => [:west, :east]
@@ -58,13 +58,10 @@ view ToolPicture(tool: Tool) {
     match tool {
       :carve => <Icon name={icons.spline}/>
       :erase => <Icon name={icons.eraser}/>
-      :place(kind) => <svg class="sample" viewBox="-38 -38 76 76" aria-hidden="true">
-        <Tube
-          sides={sample_sides(kind)}
-          role={if kind == :dead_end { :branch } else { :passage }}
-          arm_role={:branch}
-        />
-      </svg>
+      :place(kind) => <SampleTube
+        sides={sample_sides(kind)}
+        role={if kind == :dead_end { :branch } else { :passage }}
+      />
     }
   </span>
 }

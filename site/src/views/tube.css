@@ -14,3 +14,7 @@ text {
   text-anchor: middle;
   dominant-baseline: central;
 }
+
+.sample { width: 2.4rem; height: 2.4rem; --wall: transparent; }
+.sample .air { stroke-width: 14; }
+.sample .bulb { scale: 0.8; }

@@ -5,7 +5,7 @@ import ../rules/layout { Layout }
 import ./geometry { Point }
 
 // The first two of `sides` are the trunk, and a fork's third is its arm.
-pub view Tube(sides: [Side], role: Role, arm_role: Role, number: Int? = none) {
+view Tube(sides: [Side], role: Role, arm_role: Role, number: Int? = none) {
   live middle = if sides is [from, to, ..] { geometry.through_middle(from, to) } else { Point {} }
   live trunk = match sides {
     [from, to, ..] => geometry.through_path(from, to)
@@ -20,6 +20,13 @@ pub view Tube(sides: [Side], role: Role, arm_role: Role, number: Int? = none) {
   if sides.size == 3 { <path class="air arm {arm_role.name}" d={@arm}/> }
   <path class="air trunk {role.name}" d={@trunk}/>
   if number is some(count) { <text x={@middle.x} y={@middle.y}>"{count}"</text> }
+}
+
+// A piece by itself, as an icon.
+pub view SampleTube(sides: [Side], role: Role) {
+  <svg class="sample" viewBox="-34 -34 68 68" aria-hidden="true">
+    <Tube sides={sides} role={role} arm_role={:branch}/>
+  </svg>
 }
 
 pub view PlacedTube(layout: Layout, airway: Airway, cell: Cell) {

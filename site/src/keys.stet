@@ -1,0 +1,32 @@
+// The keyboard shortcuts that work anywhere on the page.
+import widgets/shortcuts { Command }
+import ./calls
+import ./game
+
+pub type Action = honk | listen | next_tool | undo | redo | mute
+
+pub const commands: List<Command<Action>> = [
+  Command { id: Action.honk, label: "Honk", keys: "h" },
+  Command { id: Action.listen, label: "Hear the herd", keys: "l" },
+  Command { id: Action.next_tool, label: "Next tool", keys: "t" },
+  Command { id: Action.undo, label: "Undo", keys: "mod+z" },
+  Command { id: Action.redo, label: "Redo", keys: "mod+shift+z" },
+  Command { id: Action.mute, label: "Sound on or off", keys: "m" },
+]
+
+var listener = shortcuts.Listener()
+
+pub fn press(event: KeyEvent) {
+  if event.key == "Escape" { game.cancel_gesture() }
+  chosen = @listener.press(event, commands) else return
+  match chosen {
+    :undo => game.undo_change()
+    :redo => game.redo_change()
+    // A key that's held down would start the same sound over and over.
+    _ if event.repeat => {}
+    :honk => game.sound_honk()
+    :listen => game.listen()
+    :next_tool => game.choose_tool(game.tool.next())
+    :mute => calls.toggle_mute()
+  }
+}
