@@ -2,14 +2,14 @@
 // herd's.
 import icons { Icon }
 import widgets/tabs
+import widgets/tooltips
 import ./calls
 import ./sound/speaker { Speaker, WebSpeaker }
 import ./game
 import ./keys
 import ./views/help { Help }
-import ./rules/levels
 import ./views/board { Board }
-import ./views/head { Head }
+import ./views/roster { Roster }
 import ./views/chart { Chart }
 import ./views/tray { Tray }
 import ./views/valley { Valley }
@@ -20,19 +20,25 @@ with Speaker = WebSpeaker {}
 view Page() {
   var shows_help = false
 
-  <div class="page dark coat-{game.level_index}" on.keydown={keys.press(event)}>
+  <div class="page dark coat-{game.coat(game.level_index)}" on.keydown={keys.press(event)}>
     <header>
       <h1>"Plumb a Dinosaur’s Crest"</h1>
-      <LevelTabs/>
+      <Roster/>
       <button
         class="ghost icon"
         aria-label="Mute"
+        data-tip="Sound on or off"
         aria-pressed={calls.is_muted}
         on.click={calls.toggle_mute()}
       >
         <Icon name={if calls.is_muted { icons.volume_x } else { icons.volume_2 }}/>
       </button>
-      <button class="ghost icon" aria-label="How to play" on.click={@shows_help = true}>
+      <button
+        class="ghost icon"
+        aria-label="How to play"
+        data-tip="How to play"
+        on.click={@shows_help = true}
+      >
         <Icon name={icons.circle_help}/>
       </button>
     </header>
@@ -52,29 +58,9 @@ view Page() {
         <Chart/>
       </div>
     </main>
+    <tooltips.Tooltips/>
     if @shows_help { <Help on.close={@shows_help = false}/> }
   </div>
-}
-
-view LevelTabs() {
-  <tabs.Tabs
-    id="levels"
-    class="levels"
-    aria-label="Dinosaurs"
-    items={List.filled_by(levels.all.size, index => index)}
-    selected={game.level_index}
-    on.select={game.open_level(value)}
-  >
-    view label(index) {
-      <svg class="coat-{index}" viewBox="-470 -350 880 570" aria-hidden="true">
-        <Head crest={levels.all[index].crest}/>
-      </svg>
-      <span class="sr-only">{levels.all[index].name}</span>
-      if game.is_won(levels.all[index]) {
-        <span class="won"><Icon name={icons.check}/><span class="sr-only">"(reunited)"</span></span>
-      }
-    }
-  </tabs.Tabs>
 }
 
 view CallButtons() {

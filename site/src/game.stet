@@ -9,8 +9,12 @@ import ./rules/airway { trace }
 import ./rules/gesture { Gesture }
 import ./rules/hex { Cell }
 import ./rules/layout { Layout }
-import ./rules/levels
+import ./rules/levels { Level }
+import ./rules/strays
 import ./rules/tools { Tool }
+
+// The real dinosaurs are followed by one invented stray at a time.
+const stray_index = levels.all.size
 
 pub type Heard = nothing | honk(Voice?)
 
@@ -18,7 +22,7 @@ live saved = storage.slot("progress", Progress {}, on.outside_change: follow_oth
 
 pub var heard = Heard.nothing
 
-pub var level_index = if 0 <= @saved.value.last_open < levels.all.size {
+pub var level_index = if 0 <= @saved.value.last_open <= stray_index {
   @saved.value.last_open
 } else {
   0
@@ -31,7 +35,11 @@ pub var history = undo.History<Layout>.new(max_steps: 200)
 // A gesture changes nothing until it ends, so one that's interrupted can just be dropped.
 var gesture: Gesture? = none
 
-pub live level = levels.all[@level_index]
+live stray_number = @saved.value.stray_number
+pub live roster = levels.all + [strays.level(@stray_number)]
+pub live level = @roster[@level_index]
+pub live is_stray = @level_index == stray_index
+pub live has_won_all = levels.all.all(dinosaur => is_won(dinosaur))
 live kept = @saved.value.layout(@level)
 pub live layout = @gesture?.preview() else @kept
 pub live airway = trace(@layout)
@@ -46,7 +54,17 @@ pub live paces = if @heard is :honk(last) {
 }
 
 pub fn open_level(index: Int) {
-  if index == @level_index { return }
+  if index != @level_index { enter(index) }
+}
+
+pub fn open_next_level() {
+  if not @is_stray { return enter(@level_index + 1) }
+  current = @level
+  @saved.change(it => it.replace_stray(current))
+  enter(stray_index)
+}
+
+fn enter(index: Int) {
   @level_index = index
   @history.clear()
   @heard = :nothing
@@ -55,7 +73,12 @@ pub fn open_level(index: Int) {
   listen()
 }
 
-pub fn is_won(dinosaur: levels.Level) -> Bool { @saved.value.is_won(dinosaur) }
+pub fn is_won(dinosaur: Level) -> Bool { @saved.value.is_won(dinosaur) }
+
+// Which colors a dinosaur has. Strays borrow the real ones' in turn.
+pub fn coat(index: Int) -> Int {
+  if index == stray_index { Int(@stray_number) % stray_index } else { index }
+}
 
 pub fn listen() { calls.herd_calls(@level.call, @paces) }
 

@@ -50,3 +50,17 @@ test "the game can be played when nothing can be saved" {
   solve(tab, "Hypacrosaurus")
   expect tubes(tab, "passage") == 6 and tubes(tab, "branch") == 2
 }
+
+test "a stray stays until the next is asked for, which starts afresh" {
+  tab = open_tab("/")
+  tab.click("Cornusaurus")
+  tab.click(css("#cell_0_0"))
+  tapped = tab.name_of(css("#cell_0_0"))
+  tab.reload()
+  expect tab.name_of(css("#cell_0_0")) == tapped
+  tab.click("Honk!")
+  tab.click("Next dinosaur")
+  expect tab.texts(css(".story h2")) == ["Bombotitan"] and tab.count(css(".cell .trunk")) == 6
+  expect tab.has_text(css(".verdict"), "Honk to call it closer.")
+  expect tab.stored(:local, "progress") == `{"last_open":8,"stray_number":2,"work":{}}`
+}

@@ -2,14 +2,13 @@
 import icons { Icon }
 import ../game
 import ../rules/herd
-import ../rules/levels
 import ../rules/voice { Voice }
 
 pub view Verdict() {
   <div class="verdict" class.accepted={game.is_accepted}>
     <p role="status"><strong>{headline()}</strong>" "{advice()}</p>
-    if game.is_accepted and game.level_index + 1 < levels.all.size {
-      <button on.click={game.open_level(game.level_index + 1)}>
+    if game.is_accepted or game.is_stray {
+      <button on.click={game.open_next_level()}>
         "Next dinosaur"<Icon name={icons.arrow_right}/>
       </button>
     }
@@ -29,6 +28,8 @@ fn advice() -> Text {
     :nothing => "Honk to call it closer."
     :honk(last) if last != game.honk => "Your voice has changed, so honk again."
     :honk(none) => "That was just a puff. The air has to reach the nostril."
+    :honk(_) if game.is_accepted and game.has_won_all and not game.is_stray =>
+      "All eight are home, and there are strays to find."
     :honk(some(honk)) => advice_on(game.level.call, honk)
   }
 }

@@ -1,6 +1,7 @@
 import test_tabs { BrowserTab, css, open_tab }
 import ../player { drag, solve }
 import ../rules/answers
+import ../rules/levels
 
 with test_tabs
 
@@ -44,5 +45,6 @@ test "every dinosaur can be won with the pointer" {
     expect says(tab) == "The herd is 100 paces away. Honk to call it closer."
     tab.click("Honk!")
     expect says(tab).starts_with("The herd knows you!")
+    expect says(tab).contains("All eight are home") == (level.name == "Parasaurolophus")
   }
 }

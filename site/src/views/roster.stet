@@ -1,0 +1,33 @@
+// The row of dinosaurs to choose from.
+import icons { Icon }
+import widgets/tabs
+import ../game
+import ../rules/levels { Level }
+import ./head { Head }
+
+pub view Roster() {
+  <tabs.Tabs
+    id="levels"
+    class="levels"
+    aria-label="Dinosaurs"
+    items={List.filled_by(game.roster.size, index => index)}
+    selected={game.level_index}
+    on.select={game.open_level(value)}
+  >
+    view label(index) {
+      <Badge level={game.roster[index]} coat={game.coat(index)}/>
+    }
+  </tabs.Tabs>
+}
+
+view Badge(level: Level, coat: Int) {
+  <span data-tip={level.name}>
+    <svg class="coat-{coat}" viewBox="-470 -350 880 570" aria-hidden="true">
+      <Head crest={level.crest}/>
+    </svg>
+  </span>
+  <span class="sr-only">{level.name}</span>
+  if game.is_won(level) {
+    <span class="won"><Icon name={icons.check}/><span class="sr-only">"(reunited)"</span></span>
+  }
+}
