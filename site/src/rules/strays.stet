@@ -15,7 +15,7 @@ const shortest_passage = 9
 const longest_passage = 17
 const longest_branch = 8
 
-const name_starts = ["Tuba", "Cornu", "Bombo", "Fagotto", "Klaxo", "Buccino", "Kazoo"]
+const name_starts = ["Tuba", "Cornu", "Bombo", "Tromba", "Klaxo", "Buccino", "Kazoo"]
 const name_ends = ["lophus", "saurus", "titan", "frons", "rhinus"]
 
 // Each tube of the answer is the cells of one drag.
