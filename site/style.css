@@ -46,7 +46,7 @@
 }
 
 .page > header { display: flex; align-items: center; gap: 0.25rem 1rem; padding: 0.35rem 1.25rem; }
-.page > main { display: grid; grid-template: minmax(26rem, 1fr) auto / minmax(0, 1fr); }
+.page > main { display: grid; grid-template: minmax(23rem, 1fr) auto / minmax(0, 1fr); }
 
 h1 { margin: 0 auto 0 0; font-size: 1.5rem; }
 
@@ -54,7 +54,7 @@ h1 { margin: 0 auto 0 0; font-size: 1.5rem; }
 .levels [role="tab"] { position: relative; height: auto; margin: 0; padding: 0.2rem 0.3rem; border: 0; border-radius: 10px; }
 .levels [role="tab"]:hover { background: #fff1; }
 .levels [role="tab"][aria-selected="true"] { background: #fff2; box-shadow: inset 0 0 0 2px var(--passage); }
-.levels [class*="coat-"] { width: 3.3rem; height: 2.4rem; }
+.levels [class*="coat-"] { display: block; width: 3.3rem; height: 2.4rem; }
 
 .won {
   position: absolute;
@@ -83,7 +83,7 @@ h1 { margin: 0 auto 0 0; font-size: 1.5rem; }
 
 .distance { grid-area: valley; position: relative; }
 .portrait { grid-area: portrait; position: relative; }
-.portrait > svg { position: absolute; inset: 0; }
+.portrait > svg { position: absolute; inset: 0; width: 100%; height: 100%; }
 
 .console {
   display: grid;
@@ -106,5 +106,58 @@ h1 { margin: 0 auto 0 0; font-size: 1.5rem; }
   font: italic 700 2rem / 1.1 var(--font-heading);
 }
 
+.honk.ready { animation: beckon 1.3s ease-out infinite; }
 .honk:hover { background: #ffc463; }
 .honk:active { translate: 0 3px; box-shadow: 0 2px 0 #b46a1c; }
+
+@keyframes beckon {
+  from { box-shadow: 0 5px 0 #b46a1c, 0 2px 0 0 #ffb238cc; }
+  to { box-shadow: 0 5px 0 #b46a1c, 0 2px 0 18px #ffb23800; }
+}
+
+/* A middling window puts the Honk button under the tools. */
+@media (width < 68rem) {
+  .console { grid-template: "tray chart" "calls chart" / minmax(0, 1fr) minmax(0, 1fr); gap: 0.5rem 1.5rem; }
+  .calls { grid-auto-flow: column; align-items: center; }
+  .honk { padding: 0.5rem 2.2rem; font-size: 1.6rem; }
+  .story h2 { font-size: 1.5rem; }
+  .story > p { font-size: 0.9rem; }
+  h1 { font-size: 1.2rem; }
+}
+
+/* A narrow one gives the dinosaurs a row of their own. */
+@media (width < 56rem) {
+  .page > header { flex-wrap: wrap; gap: 0 0.25rem; padding-inline: 0.75rem; }
+  .page > main { grid-template-rows: 1fr auto; }
+
+  .levels { order: 1; flex: 1 0 100%; gap: 0; }
+  .levels [role="tab"] { flex: 1; justify-content: center; min-width: 0; padding-inline: 0.1rem; }
+  .levels [class*="coat-"] { width: 100%; height: 1.9rem; }
+}
+
+/* An upright screen has the valley above the player's head. */
+@media (width < 44rem), (orientation: portrait) {
+  .stage {
+    grid-template: "story" auto "valley" minmax(9.5rem, 1fr) "portrait" auto / minmax(0, 1fr);
+    background: linear-gradient(#33285a, #6d3f72 7rem, #d9736a 12rem, #ffc47d 17rem);
+  }
+
+  .story { padding: 0.6rem 0.75rem 0; }
+  .portrait { margin-top: -1.25rem; }
+  .portrait > svg { position: static; height: auto; max-height: max(44vh, 22rem); }
+}
+
+/* A phone has the chart just under the crest, and the Honk button always in reach. */
+@media (width < 44rem) {
+  .console { display: flex; flex-direction: column; align-items: stretch; padding: 0.6rem 0.75rem 0; }
+  .console > .chart { order: -1; }
+  .calls { position: sticky; bottom: 0; padding: 0.4rem 0 0.7rem; background: var(--night); }
+}
+
+@media (width > 100rem) and (height > 56rem) {
+  :root { font-size: 120%; }
+}
+
+@media (prefers-reduced-motion: reduce) {
+  .page * { animation: none !important; transition: none !important; }
+}

@@ -65,7 +65,13 @@ view Page() {
 
 view CallButtons() {
   <div class="calls">
-    <button class="primary honk" on.click={game.sound_honk()}>"Honk!"</button>
+    <button
+      class="primary honk"
+      class.ready={game.honk == game.level.call and not game.is_accepted}
+      on.click={game.sound_honk()}
+    >
+      "Honk!"
+    </button>
     <button class="ghost" on.click={game.listen()}><Icon name={icons.ear}/>"Hear the herd"</button>
   </div>
 }

@@ -10,3 +10,20 @@ test "each tab shows its dinosaur's crest, with its fossils" {
   expect tab.texts(css(".story h2")) == ["Tsintaosaurus"]
   expect tab.count(css(".cell")) == 19 and tab.count(css(".fossil .trunk")) == 4
 }
+
+test "the page fits a phone, and the crest keeps still when the verdict changes" {
+  tab = open_tab("/")
+  tab.resize(each(320, 390, 820), 900)
+  tab.click("Cornusaurus")
+  before = tab.bounding_box(css(".story")).height
+  tab.click("Honk!")
+  expect tab.bounding_box(css(".story")).height == before
+  expect tab.bounding_box(css(".verdict p")).height <= tab.bounding_box(css(".verdict")).height
+  expect not tab.overflows_horizontally(css("html"))
+}
+
+test "random play doesn't break the page" {
+  set_time_limit(3m)
+  tab = open_tab("/")
+  expect tab.run_random_steps(60) succeeds
+}

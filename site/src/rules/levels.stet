@@ -8,7 +8,7 @@ pub data Level { key name: Text, story: Text, crest: Crest, call: Voice }
 pub const all: List<Level> = [
   Level {
     name: "Hatchling",
-    story: "Lost, with a crest in a muddle. Tap the pieces to turn them until air can get from throat to nostril.",
+    story: "Your herd will only come for its own call. Tap the tubes in your crest to turn them, until they join throat to nostril.",
     call: Voice { length: 5 },
     crest: Crest.from_picture("""
         B S B
@@ -40,7 +40,7 @@ pub const all: List<Level> = [
   },
   Level {
     name: "Corythosaurus",
-    story: "The “helmet lizard” muffles two overtones. The pieces set in stone are fossils, which turn but won't come out.",
+    story: "The “helmet lizard” muffles two overtones. The pieces set in stone are fossils, which turn but won’t come out.",
     call: Voice { length: 12, muffled: Set.of([4, 6]) },
     crest: Crest.from_picture("""
          . . .
@@ -67,7 +67,7 @@ pub const all: List<Level> = [
   },
   Level {
     name: "Lambeosaurus",
-    story: "A hatchet in front and a prong behind. Thirteen won't divide evenly, but within a third is near enough.",
+    story: "A hatchet in front and a prong behind. Thirteen won’t divide evenly, but within a third is near enough.",
     call: Voice { length: 13, muffled: Set.of([3, 4]) },
     crest: Crest.from_picture("""
                  . . .
@@ -80,7 +80,7 @@ pub const all: List<Level> = [
   },
   Level {
     name: "Olorotitan",
-    story: "The “giant swan” of the Amur River has a fan that's full of fossils. You needn't use them all.",
+    story: "The “giant swan” of the Amur River has a fan that’s full of fossils. You needn’t use them all.",
     call: Voice { length: 14, muffled: Set.of([2, 5, 7]) },
     crest: Crest.from_picture("""
          . H . .
@@ -93,7 +93,7 @@ pub const all: List<Level> = [
   },
   Level {
     name: "Parasaurolophus",
-    story: "The real one's airway ran to the tip of its crest and back, like a trombone. There's only one cell to spare.",
+    story: "The real one’s airway ran to the tip of its crest and back, like a trombone. You’ll need nearly every cell.",
     call: Voice { length: 20, muffled: Set.of([5, 7]) },
     crest: Crest.from_picture("""
       . D .

@@ -1,4 +1,4 @@
-.board { display: block; width: 100%; height: 100%; overflow: visible; user-select: none; touch-action: none; }
+.board { display: block; overflow: visible; user-select: none; touch-action: none; }
 
 .bone { fill: var(--bone); stroke: #0003; stroke-width: 5; paint-order: stroke; }
 .socket { fill: var(--socket); stroke: var(--socket); stroke-width: 5; stroke-linejoin: round; }

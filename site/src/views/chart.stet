@@ -95,6 +95,8 @@ fn state(sound: Voice?, multiple: Int) -> Text {
 fn sums() -> Text {
   if game.honk is some(honk) and not @branches.is_empty() {
     "Dead ends: " + @branches.map(branch => division(honk.length, branch)).join(", ")
+  } else if game.level.call.muffled.is_empty() {
+    "This herd lets every overtone ring"
   } else {
     "Passage ÷ dead end = the overtone that it muffles"
   }

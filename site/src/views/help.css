@@ -1,9 +1,11 @@
 .help { width: min(42rem, 100vw - 1.5rem); max-width: none; background: var(--night); color: var(--cream); }
 
 h2 { outline: none; font: italic 700 1.8rem var(--font-heading); }
-h3 { margin: 0.5rem 0 0; }
+h3 { margin: 1rem 0 0.2rem; }
 p { margin: 0; color: var(--faded); }
 strong { color: var(--cream); }
 
-ul { display: grid; gap: 0.6rem; margin: 0; padding: 0; }
+ul { display: grid; gap: 0.6rem; margin: 1rem 0 0; padding: 0; }
 li { display: grid; grid-template-columns: auto 1fr; align-items: center; gap: 0.8rem; }
+
+.help :global(.shortcuts) { display: block; columns: 15rem; column-gap: 2rem; margin-top: 0.4rem; }

@@ -73,7 +73,7 @@ view Duckbill() {
     />
     <g transform="translate(24 -64)"><path class="leg" d={hind_leg}/></g>
     <g transform="translate(-40 -56)"><path class="leg fore" d={foreleg}/></g>
-    <g transform="translate(-68 -130) scale(-0.125 0.125)">
+    <g transform="translate(-68 -130) scale(-0.14 0.14)">
       <Head crest={game.level.crest}/>
       if calls.caller == :herd { <SoundWaves size={3.0}/> }
     </g>

@@ -17,3 +17,9 @@ strong { display: block; }
 .accepted { background: var(--cream); color: var(--ink); }
 button { flex: none; border: 0; background: var(--night); color: var(--cream); }
 button:hover { background: #43345a; }
+
+/* Here the crest is below this box, and mustn't move under a finger when the words change. */
+@media (width < 44rem), (orientation: portrait) {
+  .verdict { height: 3.9rem; margin-top: 0.4rem; padding-block: 0; }
+  p { font-size: 0.85rem; line-height: 1.25; }
+}

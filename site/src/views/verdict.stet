@@ -8,8 +8,8 @@ pub view Verdict() {
   <div class="verdict" class.accepted={game.is_accepted}>
     <p role="status"><strong>{headline()}</strong>" "{advice()}</p>
     if game.is_accepted or game.is_stray {
-      <button on.click={game.open_next_level()}>
-        "Next dinosaur"<Icon name={icons.arrow_right}/>
+      <button aria-label="Next dinosaur" on.click={game.open_next_level()}>
+        "Next"<Icon name={icons.arrow_right}/>
       </button>
     }
   </div>
