@@ -106,7 +106,7 @@ h1 { margin: 0 auto 0 0; font-size: 1.5rem; }
   font: italic 700 2rem / 1.1 var(--font-heading);
 }
 
-.honk.ready { animation: beckon 1.3s ease-out infinite; }
+.honk.ready { animation: beckon 1.3s ease-out 8; }
 .honk:hover { background: #ffc463; }
 .honk:active { translate: 0 3px; box-shadow: 0 2px 0 #b46a1c; }
 

@@ -64,14 +64,22 @@ fn has_room(cell: Cell, lean: Int) -> Bool {
   -4 <= cell.y < 0 and -2 <= cell.x - lean * cell.y <= 9
 }
 
-// Plans a passage and two branches, or gives none if the passage goes astray.
-fn plan_tubes(edit chance: random.Rng, crest: Crest, shortest: Int) -> List<List<Cell>>? {
-  var free = copy crest.hollow
-  exit = nostril.neighbor(:north_west)
-  passage =
-    wander(edit chance, edit free, throat.neighbor(:north_east), longest_passage, goal: exit)
-  if passage.last() != exit or passage.size < shortest { return none }
+// Most walks go astray, so this tries many before it gives up on the crest.
+fn plan_passage(edit chance: random.Rng, crest: Crest, shortest: Int) -> List<Cell>? {
+  (entrance, exit) = (throat.neighbor(:north_east), nostril.neighbor(:north_west))
+  for _ in 0..100 {
+    var free = copy crest.hollow
+    passage = wander(edit chance, edit free, entrance, longest_passage, goal: exit)
+    if passage.last() == exit and passage.size >= shortest { return passage }
+  }
 
+  none
+}
+
+// Plans a passage and two branches.
+fn plan_tubes(edit chance: random.Rng, crest: Crest, shortest: Int) -> List<List<Cell>>? {
+  passage = try plan_passage(edit chance, crest, shortest)
+  var free = Set.of(crest.hollow.keys().filter(cell => not passage.has(cell)))
   var tubes: List<List<Cell>> = [passage]
   for _ in 0..2 {
     (fork, size) = (passage[chance.below(passage.size)], 3 + chance.below(longest_branch - 1))

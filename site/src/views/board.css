@@ -32,8 +32,9 @@
   stroke-width: 6;
   stroke-linecap: round;
   stroke-dasharray: 0 24;
-  animation: breathe 1.2s linear infinite;
 }
+
+.blowing .breath { animation: breathe 0.12s linear 10; }
 
 @keyframes breathe {
   to { stroke-dashoffset: 24; }

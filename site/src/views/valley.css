@@ -9,7 +9,7 @@
 .far { fill: var(--markings); }
 .stripes { fill: none; stroke: var(--markings); stroke-width: 6; stroke-linecap: round; }
 
-.stirred .leg { animation: stride 0.4s var(--lag) ease-in-out infinite alternate; }
+.stirred .leg { animation: stride 0.4s var(--lag) ease-in-out 8 alternate; }
 .stirred .leg:is(.far:not(.fore), .fore:not(.far)) { animation-direction: alternate-reverse; }
 .glad:not(.stirred) .duckbill { animation: hop 0.3s calc(var(--lag) + 400ms) ease-out 8 alternate; }
 
