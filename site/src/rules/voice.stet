@@ -40,6 +40,9 @@ fn is_muffled(airway: Airway, length: Units, overtone: Int) -> Bool {
 // and the others are 3, 5, 7… times that. It muffles any overtone that's within a third of one of
 // them.
 pub fn muffles(length: Units, branch: Int, overtone: Int) -> Bool {
+  claim if branch > 0 and overtone * branch == length { result }
+  claim if branch > 0 and overtone > 0 and (3 * overtone + 1) * branch < 3 * length { not result }
+
   // Counted in 1 ÷ branch of the pitch, those notes are the odd multiples of the length.
   gap = ((overtone * branch).floor_mod(2 * length) - length).abs()
   3 * gap <= branch
