@@ -57,3 +57,15 @@ test "two ways of the same length are one passage" {
   ]))
   expect airway.length() == 5 and airway.dead_ends.is_empty()
 }
+
+test "a loop with no middle piece is two dead ends that meet" {
+  airway = trace(sketch([
+    `    o---o`,
+    `   /     \`,
+    `  o---o---o---o`,
+    ` /             \`,
+    `T               N`,
+  ]))
+
+  expect branch_lengths(airway) == [1, 1]
+}

@@ -52,3 +52,8 @@ test "a drag into the side of a fossil doesn't wrench it out of its passage" {
   layout = dragged(Layout(Crest.from_picture("  . . .\n . S . .\nT")), throat, "ne e e e")
   expect dragged(layout, Cell { x: 3, y: -1 }, "sw") == layout
 }
+
+test "a fossil isn't turned away from the fossil that the drag came through" {
+  layout = Layout(Crest.from_picture("  B S .\n . . . .\nT"))
+  expect dragged(layout, throat, "ne ne e se") == dragged(layout, throat, "ne ne e")
+}

@@ -13,11 +13,11 @@ test "turning the hatchling's pieces lets the air through" {
   tab = open_tab("/")
   expect tubes(tab, "loose") == 5
   tap(tab, 0, 0, times: 2)
-  expect tubes(tab, "blocked") == 1
+  expect tubes(tab, "blocked") == 1 and tab.count(css(".duct.blocked + .duct.loose")) == 1
   tap(tab, 1, -1, times: 3)
   tap(tab, 3, -1)
   tap(tab, 6, 0)
-  expect tubes(tab, "passage") == 5
+  expect tubes(tab, "passage") == 5 and tab.count(css(".duct.passage")) == 2
 }
 
 test "the passage is numbered from the throat, and a branch from its fork" {

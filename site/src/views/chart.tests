@@ -35,3 +35,12 @@ test "each dead end has its sum, and a band at each note that it swallows" {
   expect tab.attribute(css(".notch:nth-child(2)"), "transform") == "translate(336 0)"
   expect tab.attribute(css("[aria-label^='×7']"), "transform") == "translate(336 80)"
 }
+
+test "the line under the chart gives the rule only where it's needed, and then the sum" {
+  tab = open_tab("/")
+  expect tab.texts(css(".sums")) == ["This herd lets every overtone ring"]
+  tab.click("Hypacrosaurus")
+  expect tab.texts(css(".sums")) == ["Passage ÷ dead end = the overtone that it muffles"]
+  solve(tab, "Hypacrosaurus")
+  expect tab.texts(css(".sums")) == ["Dead ends: 6 ÷ 2 = 3"]
+}
