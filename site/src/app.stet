@@ -4,13 +4,13 @@ import icons { Icon }
 import widgets/tabs
 import widgets/tooltips
 import ./calls
-import ./sound/speaker { Speaker, WebSpeaker }
 import ./game
 import ./keys
-import ./views/help { Help }
+import ./sound/speaker { Speaker, WebSpeaker }
 import ./views/board { Board }
-import ./views/roster { Roster }
 import ./views/chart { Chart }
+import ./views/help { Help }
+import ./views/roster { Roster }
 import ./views/tray { Tray }
 import ./views/valley { Valley }
 import ./views/verdict { Verdict }

@@ -1,21 +1,22 @@
 // The state of play: which dinosaur is on show, and what's in its crest.
 import storage
 import extra/undo
-import ./rules/progress { Progress }
 import ./calls
-import ./rules/herd
-import ./rules/voice { Voice }
 import ./rules/airway { trace }
 import ./rules/gesture { Gesture }
+import ./rules/herd
 import ./rules/hex { Cell }
 import ./rules/layout { Layout }
 import ./rules/levels { Level }
+import ./rules/progress { Progress }
 import ./rules/strays
 import ./rules/tools { Tool }
+import ./rules/voice { Voice }
 
 // The real dinosaurs are followed by one invented stray at a time.
 const stray_index = levels.all.size
 
+// The last thing that this herd heard. A honk with no voice is a puff.
 pub type Heard = nothing | honk(Voice?)
 
 live saved = storage.slot("progress", Progress {}, on.outside_change: follow_other_tab())
@@ -29,7 +30,10 @@ pub var level_index = if 0 <= @saved.value.last_open <= stray_index {
 }
 
 pub var tool = Tool.carve
+
+// The board animates a turn only in this cell.
 pub var last_tapped: Cell? = none
+
 pub var history = undo.History<Layout>.new(max_steps: 200)
 
 // A gesture changes nothing until it ends, so one that's interrupted can just be dropped.
@@ -83,6 +87,7 @@ pub fn coat(index: Int) -> Int {
 pub fn listen() { calls.herd_calls(@level.call, @paces) }
 
 pub fn sound_honk() {
+  // A drag that's under way is kept, since the herd is about to judge what it has carved.
   end_gesture()
   @heard = :honk(@honk)
   current = @level
