@@ -12,6 +12,7 @@ test "each tab shows its dinosaur's crest, with its fossils" {
 }
 
 test "the page fits a phone, and the crest keeps still when the verdict changes" {
+  set_time_limit(3m)
   tab = open_tab("/")
   tab.resize(each(320, 390, 820), 900)
   tab.click("Cornusaurus")

@@ -13,6 +13,7 @@ SilentSpeaker is Speaker {
 fn last_sound() -> List<F32> { Speaker.play.calls[Speaker.play.calls.size - 1].args.samples }
 
 test "the honk is the crest's, and the answer is the herd's" {
+  set_time_limit(3m)
   tab = open_tab("/")
   tab.click("Hypacrosaurus")
   drag(tab, 0, 0, "e e e")

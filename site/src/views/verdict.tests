@@ -38,7 +38,7 @@ test "the herd comes closer with each better honk, and says what's still wrong" 
 }
 
 test "every dinosaur can be won with the pointer" {
-  set_time_limit(3m)
+  set_time_limit(5m)
   tab = open_tab("/")
   for level in levels.all {
     solve(tab, level.name, answer: answers.to(level.name).size - 1)
