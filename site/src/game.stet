@@ -19,7 +19,7 @@ const stray_index = levels.all.size
 // The last thing that this herd heard. A honk with no voice is a puff.
 pub type Heard = nothing | honk(Voice?)
 
-live saved = storage.slot("progress", Progress {}, on.outside_change: follow_other_tab())
+live saved = storage.slot("progress", Progress(), on.outside_change: follow_other_tab())
 
 pub var heard = Heard.nothing
 
@@ -49,13 +49,17 @@ pub live layout = @gesture?.preview() else @kept
 pub live airway = trace(@layout)
 pub live honk = voice.of(@airway)
 
-pub live is_accepted = @heard is :honk(some(last)) and herd.accepts(@level.call, last)
+pub live is_accepted = @heard is :honk(last) and herd.accepts(@level.call, last)
 
 pub live paces = if @heard is :honk(last) {
   herd.paces_away(@level.call, last)
 } else {
   herd.farthest_paces
 }
+
+// The page's verdict is the herd's, and the herd arrives just when it accepts.
+tested claim @is_accepted == (@heard == :honk(@level.call))
+tested claim @is_accepted == (@paces == 0.0)
 
 pub fn open_level(index: Int) {
   if index != @level_index { enter(index) }
@@ -73,11 +77,11 @@ fn enter(index: Int) {
   @history.clear()
   @heard = :nothing
   @gesture = none
-  @saved.change(it => it.last_open = index)
+  @saved.change(it => it.open(index))
   listen()
 }
 
-pub fn is_won(dinosaur: Level) -> Bool { @saved.value.is_won(dinosaur) }
+pub fn is_won(dinosaur: Level) -> Bool { @saved.value.is_won(dinosaur.name) }
 
 // Which colors a dinosaur has. Strays borrow the real ones' in turn.
 pub fn coat(index: Int) -> Int {
@@ -90,8 +94,8 @@ pub fn sound_honk() {
   // A drag that's under way is kept, since the herd is about to judge what it has carved.
   end_gesture()
   @heard = :honk(@honk)
-  current = @level
-  if @is_accepted { @saved.change(it => it.win(current)) }
+  (current, sounded) = (@level, @honk)
+  @saved.change(it => it.hear(current, sounded))
   calls.exchange(@honk, @level.call)
 }
 

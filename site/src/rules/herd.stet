@@ -4,12 +4,18 @@ import ./voice { Voice, overtones }
 // Where the herd stands until it has heard a honk.
 pub const farthest_paces = 100.0
 
-pub fn accepts(call: Voice, honk: Voice) -> Bool {
-  claim result
-    == (honk.length == call.length
-      and every overtone in overtones { honk.muffled.has(overtone) == call.muffled.has(overtone) })
+// The brief's rule, which every verdict is held to: the right pitch, and the right overtones
+// muffled.
+pub spec fn is_match(call: Voice, honk: Voice) -> Bool {
+  honk.length == call.length
+    and every overtone in overtones { honk.muffled.has(overtone) == call.muffled.has(overtone) }
+}
 
-  faults(call, honk) == 0
+// A honk with no voice is a puff.
+pub fn accepts(call: Voice, honk: Voice?) -> Bool {
+  claim result == (honk is some(voice) and is_match(call, voice))
+
+  honk is some(voice) and faults(call, voice) == 0
 }
 
 // The overtones that the call muffles and the honk doesn't.

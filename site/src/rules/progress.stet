@@ -1,29 +1,57 @@
 // What's kept between visits.
 import json { Json }
+import ./herd
 import ./hex { Cell }
 import ./layout { Layout }
 import ./levels { Level }
 import ./piece { Piece }
+import ./voice { Voice }
 
 pub data Placed is Json { cell: Cell, piece: Piece }
 
 pub data Work is Json { pieces: List<Placed> = [], is_won: Bool = false }
 
-// `work` goes by each dinosaur's name.
-pub data Progress is Json {
-  last_open: Int = 0,
-  stray_number: u32 = 1,
+// `work` goes by each dinosaur's name. It's private, so the page can't award a win by itself.
+pub type Progress {
+  pub readonly last_open: Int = 0,
+  pub readonly stray_number: u32 = 1,
   work: Map<Text, Work> = Map(),
 }
+  // Only a honk wins a herd.
+  claim every method except [hear] {
+    every name: Text {
+      if @is_won(name) { (old self).is_won(name) }
+    }
+  }
 
-pub fn Progress.is_won(self, level: Level) -> Bool { @work.get(level.name)?.is_won else false }
+pub Progress is Json
 
-pub fn Progress.win(edit self, level: Level) {
-  @work.get_or_insert(level.name, Work {}).is_won = true
+pub fn Progress.new() -> Progress {
+  claim every name: Text { not result.is_won(name) }
+
+  Progress {}
+}
+
+pub fn Progress.open(edit self, index: Int) { @last_open = index }
+
+pub fn Progress.is_won(self, name: Str) -> Bool { @work.get(name)?.is_won else false }
+
+// A herd is won by a honk that matches its call, and a later wrong one doesn't lose it.
+pub fn Progress.hear(edit self, level: Level, honk: Voice?) {
+  spec is_right = honk is some(voice) and herd.is_match(level.call, voice)
+  claim every name: Text {
+    @is_won(name) == ((old self).is_won(name) or (name == level.name and is_right))
+  }
+
+  if herd.accepts(level.call, honk) { @work.get_or_insert(level.name, Work {}).is_won = true }
 }
 
 // Only one stray is remembered, so that what's saved doesn't grow.
 pub fn Progress.replace_stray(edit self, stray: Level) {
+  claim every name: Text {
+    @is_won(name) == ((old self).is_won(name) and name != stray.name)
+  }
+
   _ = @work.swap_remove(stray.name)
   @stray_number = @stray_number +% 1
 }
@@ -39,6 +67,8 @@ pub fn Progress.layout(self, level: Level) -> Layout {
 }
 
 pub fn Progress.keep(edit self, level: Level, layout: Layout) {
+  claim every name: Text { @is_won(name) == (old self).is_won(name) }
+
   edit work = @work.get_or_insert(level.name, Work {})
   work.pieces = layout.pieces.map((cell, piece) => Placed { cell, piece })
 }

@@ -5,6 +5,8 @@ import ../rules/levels
 
 with test_tabs
 
+const signs_of_a_win = ".verdict.accepted, .verdict button, .herd.glad, .won"
+
 fn says(tab: BrowserTab) -> Text { tab.texts(css(".verdict p")).join("") }
 
 test "the herd comes closer with each better honk, and says what's still wrong" {
@@ -47,4 +49,60 @@ test "every dinosaur can be won with the pointer" {
     expect says(tab).starts_with("The herd knows you!")
     expect says(tab).contains("All eight are home") == (level.name == "Parasaurolophus")
   }
+}
+
+test "a near miss isn't accepted, celebrated or saved as won" {
+  set_time_limit(2m)
+  (name, passage, forks, verdict) = each(
+    (
+      "Velafrons",
+      "ne se ne se ne se",
+      [],
+      "20 paces away. Too high. Make the passage 1 unit longer.",
+    ),
+    (
+      "Velafrons",
+      "ne se ne se ne ne se sw",
+      [],
+      "20 paces away. Too deep. Make the passage 1 unit shorter.",
+    ),
+    (
+      "Hypacrosaurus",
+      "ne se ne se e",
+      List<(Int, Int, Str)>(),
+      "33 paces away. The pitch is right. Now muffle ×3.",
+    ),
+    (
+      "Hypacrosaurus",
+      "ne se ne se e",
+      [(1, -1, "ne e"), (0, 0, "nw")],
+      "33 paces away. The pitch is right. Now let ×6 ring.",
+    ),
+  )
+
+  tab = open_tab("/")
+  tab.click(name)
+  drag(tab, 0, 0, passage)
+  for (x, y, moves) in forks { drag(tab, x, y, moves) }
+  expect tab.count(css(".honk.ready")) == 0
+  tab.click("Honk!")
+  expect says(tab) == "The herd is {verdict}"
+  expect tab.count(css(signs_of_a_win)) == 0
+  tab.reload()
+  expect tab.count(css(signs_of_a_win)) == 0
+}
+
+test "a match wins that herd alone, and a wrong honk later sends it off but keeps the win" {
+  set_time_limit(2m)
+  tab = open_tab("/")
+  solve(tab, "Hypacrosaurus")
+  expect tab.count(css(".honk.ready")) == 1 and tab.count(css(signs_of_a_win)) == 0
+  tab.click("Honk!")
+  expect tab.count(css(signs_of_a_win)) == 4 and tab.count(css(".honk.ready")) == 0
+  drag(tab, 0, 0, "nw")
+  tab.click("Honk!")
+  expect says(tab) == "The herd is 33 paces away. The pitch is right. Now let ×6 ring."
+  expect tab.count(css(signs_of_a_win)) == 1
+  tab.reload()
+  expect tab.count(css(".won")) == 1 and tab.is_visible("Hypacrosaurus (reunited)")
 }
