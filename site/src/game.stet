@@ -21,7 +21,10 @@ pub type Heard = nothing | honk(Voice?)
 
 live saved = storage.slot("progress", Progress(), on.outside_change: follow_other_tab())
 
-pub var heard = Heard.nothing
+// Another tab can swap the stray that's on show, so a honk is kept with the herd that it was for.
+type Attempt { level: Level, honk: Voice? }
+
+var last_attempt: Attempt? = none
 
 pub var level_index = if 0 <= @saved.value.last_open <= stray_index {
   @saved.value.last_open
@@ -49,6 +52,12 @@ pub live layout = @gesture?.preview() else @kept
 pub live airway = trace(@layout)
 pub live honk = voice.of(@airway)
 
+pub live heard = if @last_attempt is some(attempt) and attempt.level == @level {
+  Heard.honk(attempt.honk)
+} else {
+  Heard.nothing
+}
+
 pub live is_accepted = @heard is :honk(last) and herd.accepts(@level.call, last)
 
 pub live paces = if @heard is :honk(last) {
@@ -75,7 +84,7 @@ pub fn open_next_level() {
 fn enter(index: Int) {
   @level_index = index
   @history.clear()
-  @heard = :nothing
+  @last_attempt = none
   @gesture = none
   @saved.change(it => it.open(index))
   listen()
@@ -93,9 +102,9 @@ pub fn listen() { calls.herd_calls(@level.call, @paces) }
 pub fn sound_honk() {
   // A drag that's under way is kept, since the herd is about to judge what it has carved.
   end_gesture()
-  @heard = :honk(@honk)
-  (current, sounded) = (@level, @honk)
-  @saved.change(it => it.hear(current, sounded))
+  attempt = Attempt { level: @level, honk: @honk }
+  @last_attempt = attempt
+  @saved.change(it => it.hear(attempt.level, attempt.honk))
   calls.exchange(@honk, @level.call)
 }
 

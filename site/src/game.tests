@@ -64,3 +64,16 @@ test "a stray stays until the next is asked for, which starts afresh" {
   expect tab.has_text(css(".verdict"), "Honk to call it closer.")
   expect tab.stored(:local, "progress") == `{"last_open":8,"stray_number":2,"work":{}}`
 }
+
+test "a stray that another tab calls up hasn't heard the honk that was made at the last one" {
+  set_time_limit(2m)
+  first = open_tab("/")
+  first.click("Cornusaurus")
+  first.click("Honk!")
+  second = open_tab("/")
+  second.click(css("#cell_0_0"))
+  expect first.has_text(css(".verdict"), "That was just a puff.")
+  second.click("Next dinosaur")
+  expect first.texts(css(".story h2")) == ["Bombotitan"]
+  expect first.texts(css(".verdict p")) == ["The herd is 100 paces away. Honk to call it closer."]
+}
