@@ -1,5 +1,5 @@
 // How the herd judges a honk. It only hears the voice, so it can't tell one route from another.
-import ./voice { Voice, overtones }
+import ./voice { Voice, longest_proved, overtones }
 
 // Where the herd stands until it has heard a honk.
 pub const farthest_paces = 100.0
@@ -39,6 +39,12 @@ fn is_wrong(call: Voice, honk: Voice, overtone: Int) -> Bool {
 // How far off the herd stops after it hears a honk. Each fault that's mended brings it closer, and
 // the last few count the most.
 pub fn paces_away(call: Voice, honk: Voice?) -> F64 {
+  claim if honk is none { result == farthest_paces }
+  // Any voice draws the herd in, and only a match brings it all the way.
+  claim if honk is some(voice) and max(call.length, voice.length) <= longest_proved {
+    0.0 <= result < farthest_paces and (result == 0.0) == is_match(call, voice)
+  }
+
   heard = honk else return farthest_paces
   count = F64(faults(call, heard))
   farthest_paces * count / (count + 4.0)
@@ -58,4 +64,23 @@ pub proof fn improving_always_counts(call: Voice, before: Voice, after: Voice) {
   require is_no_worse(call, after, before) and not is_no_worse(call, before, after)
 
   claim faults(call, after) < faults(call, before)
+}
+
+// The herd stands closer after such a honk.
+pub proof fn improving_brings_the_herd_closer(call: Voice, before: Voice, after: Voice) {
+  require is_no_worse(call, after, before) and not is_no_worse(call, before, after)
+  require max(call.length, max(before.length, after.length)) <= longest_proved
+
+  claim paces_away(call, after) < paces_away(call, before)
+
+  improving_always_counts(call, before, after)
+  fewer_faults_stand_closer(call, before, after)
+}
+
+// That's so of any honk with fewer faults, even if it has traded one for another.
+pub proof fn fewer_faults_stand_closer(call: Voice, before: Voice, after: Voice) {
+  require faults(call, after) < faults(call, before)
+  require max(call.length, max(before.length, after.length)) <= longest_proved
+
+  claim paces_away(call, after) < paces_away(call, before)
 }

@@ -10,6 +10,10 @@ pub const overtones: List<Int> = [2, 3, 4, 5, 6, 7, 8]
 
 pub type Units = Int where it >= 1
 
+// Floats can't tell all whole numbers apart, so the proofs about pitch and distance stop at this
+// length. No crest has room for even 50 pieces.
+pub const longest_proved = 1_000_000
+
 // All that there is to hear in a honk.
 pub data Voice { length: Units, muffled: Set<Int> = Set() }
 
@@ -30,6 +34,17 @@ pub fn of(airway: Airway) -> Voice? {
   length: Units = try airway.length()
   muffled = overtones.filter(overtone => is_muffled(airway, length, overtone))
   Voice { length, muffled: Set.of(muffled) }
+}
+
+// A longer passage always has a deeper pitch, whatever its route and its dead ends.
+pub proof fn longer_is_deeper(short: Airway, long: Airway) {
+  require short.length() is some(fewer)
+    and long.length() is some(more)
+    and 1 <= fewer < more <= longest_proved
+
+  claim if of(short) returns some(high) {
+    if of(long) returns some(deep) { 0.0 < deep.hertz() < high.hertz() }
+  }
 }
 
 fn is_muffled(airway: Airway, length: Units, overtone: Int) -> Bool {

@@ -1,4 +1,4 @@
-import ./ear { level_at, multiples_heard }
+import ./ear { level_at, multiples_heard, pitch_of }
 
 test "a honk has its passage's pitch, and every overtone that isn't muffled" {
   expect multiples_heard(honk(Voice { length: 5 }, 1.2), 336.0) == [1, 2, 3, 4, 5, 6, 7, 8]
@@ -12,5 +12,17 @@ test "no sound clips, or starts or stops with a click" {
   for samples in [honk(voice, 0.3), puff()] {
     expect samples.all(sample => sample.abs() < 1.0) and samples.any(sample => sample.abs() > 0.2)
     expect samples[0].abs() < 0.001 and samples[samples.size - 1].abs() < 0.001
+  }
+}
+
+test "each longer passage sounds deeper, up to more than any crest can hold" {
+  set_time_limit(2m)
+  muffled = each(Set<Int>(), Set.of(overtones))
+  seconds = each(0.28, 1.2)
+  var before = 1000.0
+  for length in 4..=40 {
+    hertz = pitch_of(honk(Voice { length, muffled }, seconds))
+    expect hertz < before and (hertz * F64(length) / 1680.0 - 1.0).abs() < 0.005
+    before = hertz
   }
 }
