@@ -40,6 +40,7 @@ fn is_wrong(call: Voice, honk: Voice, overtone: Int) -> Bool {
 // the last few count the most.
 pub fn paces_away(call: Voice, honk: Voice?) -> F64 {
   claim if honk is none { result == farthest_paces }
+
   // Any voice draws the herd in, and only a match brings it all the way.
   claim if honk is some(voice) and max(call.length, voice.length) <= longest_proved {
     0.0 <= result < farthest_paces and (result == 0.0) == is_match(call, voice)
@@ -48,6 +49,12 @@ pub fn paces_away(call: Voice, honk: Voice?) -> F64 {
   heard = honk else return farthest_paces
   count = F64(faults(call, heard))
   farthest_paces * count / (count + 4.0)
+}
+
+// A distance as the player reads it. Beyond 80 paces a fault is worth less than a pace, so whole
+// numbers would hide that the herd has come closer.
+pub fn figure(paces: F64) -> Text {
+  paces.to_fixed(if 80.0 < paces < farthest_paces { 1 } else { 0 })
 }
 
 // Whether `honk` is at least as near the call's pitch as `other`, and has no overtone wrong that

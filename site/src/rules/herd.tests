@@ -23,3 +23,20 @@ test "any honk beats silence, and each step toward the call brings the herd clos
 
   expect before == 0.0
 }
+
+test "the figure that's shown falls with each fault, from more than any crest can have" {
+  var before = 100.0
+  for count in reverse 0..=50 {
+    shown = figure(paces_away(call, Voice { ..call, length: call.length + count })).to_float()
+      else panic("a figure is a number")
+    expect shown < before
+    before = shown
+  }
+}
+
+test figure {
+  100.0 => "100"
+  82.61 => "82.6"
+  80.0  => "80"
+  42.86 => "43"
+}

@@ -36,7 +36,7 @@ pub view Valley() {
     viewBox="0 0 520 345"
     preserveAspectRatio="xMidYMax meet"
     role="img"
-    aria-label="The herd, {game.paces.to_fixed(0)} paces away"
+    aria-label="The herd, {herd.figure(game.paces)} paces away"
   >
     <Scenery/>
     <g

@@ -19,7 +19,7 @@ fn headline() -> Text {
   if game.is_accepted {
     "The herd knows you!"
   } else {
-    "The herd is {game.paces.to_fixed(0)} paces away."
+    "The herd is {herd.figure(game.paces)} paces away."
   }
 }
 

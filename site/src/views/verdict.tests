@@ -9,6 +9,11 @@ const signs_of_a_win = ".verdict.accepted, .verdict button, .herd.glad, .won"
 
 fn says(tab: BrowserTab) -> Text { tab.texts(css(".verdict p")).join("") }
 
+fn herd_scale(tab: BrowserTab) -> F64 {
+  style = tab.attribute(css("g.herd"), "style") else panic("the herd has a style")
+  style.cut_text("scale: ").1?.strip_suffix(";")?.to_float() else panic("no scale in {style}")
+}
+
 test "the herd comes closer with each better honk, and says what's still wrong" {
   set_time_limit(2m)
   tab = open_tab("/")
@@ -105,4 +110,26 @@ test "a match wins that herd alone, and a wrong honk later sends it off but keep
   expect tab.count(css(signs_of_a_win)) == 1
   tab.reload()
   expect tab.count(css(".won")) == 1 and tab.is_visible("Hypacrosaurus (reunited)")
+}
+
+test "even a distant herd is seen and said to be closer for each fault that's mended" {
+  set_time_limit(2m)
+  tab = open_tab("/")
+  tab.click("Parasaurolophus")
+  var scale = 0.0
+  for (passage, branch, paces) in [
+    ("e ne se ne se", some("nw w"), "83.3"),
+    ("e ne e se", some("nw w"), "82.6"),
+    ("e ne se ne se", none, "81.8"),
+    ("e ne e se", some("nw"), "81.0"),
+  ] {
+    tab.click("Start over")
+    drag(tab, 0, 0, passage)
+    if branch is some(moves) { drag(tab, 0, 0, moves) }
+    tab.click("Honk!")
+    expect says(tab).starts_with("The herd is {paces} paces away.")
+    expect tab.name_of(css(".valley")) == "The herd, {paces} paces away"
+    expect herd_scale(tab) > scale
+    scale = herd_scale(tab)
+  }
 }
