@@ -1,14 +1,13 @@
 // The calling back and forth across the valley. One sound plays at a time, and a new one cuts in.
 import ./rules/herd
 import ./rules/voice { Voice }
-import ./sound/speaker { Placing, Speaker }
+import ./sound/placing { Placing, nearby, of_herd }
+import ./sound/speaker { Speaker }
 import ./sound/synth
 
 const honk_seconds = 1.2
 const toot_seconds = 0.28
 const turn_time = 1.5s
-
-const nearby = Placing { volume: 0.8, pan: -0.2, echo: 0.18 }
 
 pub type Caller = nobody | player | herd
 
@@ -34,9 +33,7 @@ pub action herd_calls(call: Voice, paces: F64, after: Duration = 0s) {
   restart if running
 
   if after > 0s { await sleep(after) }
-  far = paces / herd.farthest_paces
-  placing = Placing { volume: 0.8 - 0.35 * far, pan: 0.2 + 0.4 * far, echo: 0.18 + 0.2 * far }
-  play(synth.honk(call, honk_seconds), placing)
+  play(synth.honk(call, honk_seconds), of_herd(paces))
   @caller = :herd
   await sleep(turn_time)
   @caller = :nobody

@@ -1,4 +1,4 @@
-import test_tabs { open_tab, wait }
+import test_tabs { BrowserTab, open_tab, wait }
 import ./player { drag, solve, tap }
 import ./sound/ear { multiples_heard }
 
@@ -11,6 +11,18 @@ SilentSpeaker is Speaker {
 }
 
 fn last_sound() -> List<F32> { Speaker.play.calls[Speaker.play.calls.size - 1].args.samples }
+
+fn last_placing() -> Placing { Speaker.play.calls[Speaker.play.calls.size - 1].args.placing }
+
+// Honks, and gives the herd's answer's volume, which has to be the same when it's asked to repeat.
+fn answer_volume(tab: BrowserTab) -> F64 {
+  tab.click("Honk!")
+  wait(2s)
+  answer = last_placing()
+  tab.click("Hear the herd")
+  expect last_placing() == answer
+  answer.volume.round_to(3)
+}
 
 test "the honk is the crest's, and the answer is the herd's" {
   set_time_limit(3m)
@@ -66,4 +78,20 @@ test "a change toots only if it changes the voice" {
   expect Speaker.play.calls.size == 2 and multiples_heard(last_sound(), 420.0).size == 8
   drag(tab, 4, -2, "e")
   expect Speaker.play.calls.size == 2
+}
+
+test "the herd answers from where the honk has left it, and louder as it comes closer" {
+  set_time_limit(3m)
+  tab = open_tab("/")
+  tab.click("Hypacrosaurus")
+  expect last_placing().volume.round_to(3) == 0.45
+  expect answer_volume(tab) == 0.45
+  drag(tab, 0, 0, "e e e")
+  expect answer_volume(tab) == 0.625
+  drag(tab, 0, 0, "ne se ne se")
+  expect answer_volume(tab) == 0.683
+  drag(tab, 1, -1, "ne e")
+  expect answer_volume(tab) == 0.8
+  tab.click("Start over")
+  expect answer_volume(tab) == 0.45
 }

@@ -1,10 +1,7 @@
 // Plays samples through the browser. It's a port so that tests can listen in.
 import browser
+import ./placing { Placing }
 import ./synth
-
-// `pan` runs from -1 on the left to 1 on the right. `echo` is how much comes back off the valley's
-// walls.
-pub data Placing { volume: F64, pan: F64, echo: F64 }
 
 pub port Speaker {
   // This fades out whatever was playing.
