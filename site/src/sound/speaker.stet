@@ -9,7 +9,13 @@ pub port Speaker {
 }
 
 var audio: AudioContext? = none
-var playing: GainNode? = none
+
+// Once a source has ended, Chromium frees any node after it that the page doesn't hold, even if an
+// echo is still on its way through.
+type Sound { output: GainNode, paths: List<SoundPath> }
+type SoundPath { delay: DelayNode, gain: GainNode, panner: StereoPannerNode }
+
+var playing: Sound? = none
 
 pub data WebSpeaker {}
 
@@ -20,19 +26,22 @@ pub WebSpeaker is Speaker {
     context = speaker.audio else return
     if context.state != :running { wake(context) }
     if speaker.playing is some(earlier) {
-      earlier.gain.set_target_at_time(0, context.current_time, 0.02)
+      earlier.output.gain.set_target_at_time(0, context.current_time, 0.02)
     }
 
     buffer = AudioBuffer(length: samples.size, sample_rate: synth.sample_rate)
     buffer.copy_to_channel(samples, 0)
     source = AudioBufferSourceNode(context, buffer: buffer)
     output = GainNode(context, gain: placing.volume)
-    add_path(source, output, 0.0, 1.0, placing.pan)
-    add_path(source, output, 0.27, placing.echo, -placing.pan)
-    add_path(source, output, 0.61, placing.echo * placing.echo, placing.pan)
+    paths = [
+      add_path(source, output, 0.0, 1.0, placing.pan),
+      add_path(source, output, 0.27, placing.echo, -placing.pan),
+      add_path(source, output, 0.61, placing.echo * placing.echo, placing.pan),
+    ]
+
     output.connect(context.destination)
     source.start()
-    speaker.playing = output
+    speaker.playing = Sound { output, paths }
   }
 }
 
@@ -44,11 +53,14 @@ action wake(context: AudioContext) {
 }
 
 // Adds one of the ways by which a sound reaches the ear.
-fn add_path(source: AudioNode, output: AudioNode, delay: F64, volume: F64, pan: F64) {
+fn add_path(source: AudioNode, output: AudioNode, delay: F64, volume: F64, pan: F64) -> SoundPath {
   context = source.context
-  source
-    .connect(DelayNode(context, delay_time: delay))
-    .connect(GainNode(context, gain: volume))
-    .connect(StereoPannerNode(context, pan: pan))
-    .connect(output)
+  path = SoundPath {
+    delay: DelayNode(context, delay_time: delay),
+    gain: GainNode(context, gain: volume),
+    panner: StereoPannerNode(context, pan: pan),
+  }
+
+  source.connect(path.delay).connect(path.gain).connect(path.panner).connect(output)
+  path
 }

@@ -1,0 +1,111 @@
+// Opens the built site in Chromium, and works it with a real mouse.
+import { spawn } from "node:child_process"
+import { once } from "node:events"
+import { mkdtemp, readFile, rm } from "node:fs/promises"
+import { createServer } from "node:http"
+import { tmpdir } from "node:os"
+import { extname, join } from "node:path"
+
+const contentTypes = { ".html": "text/html", ".js": "text/javascript", ".css": "text/css" }
+
+// Gives `use` a tab that's at the site, and closes everything afterward.
+export async function withTab(site, use) {
+  const server = createServer(async (request, response) => {
+    const path = new URL(request.url, "http://site").pathname.replace(/\/$/, "/index.html")
+    const body = await readFile(join(site, path)).catch(() => null)
+    const type = contentTypes[extname(path)] ?? "application/octet-stream"
+    response.writeHead(body ? 200 : 404, { "content-type": type }).end(body)
+  })
+  await once(server.listen(0, "127.0.0.1"), "listening")
+
+  const profile = await mkdtemp(join(tmpdir(), "crest-"))
+  const chromium = spawn(
+    process.env.CHROME ?? process.env.CHROME_PATH ?? "chromium",
+    [
+      "--headless",
+      "--remote-debugging-pipe",
+      `--user-data-dir=${profile}`,
+      "--window-size=1280,900",
+      "--disable-background-networking",
+      // Sound goes at its real pace to a stand-in for the sound card, and only after a press.
+      "--disable-audio-output",
+      "--autoplay-policy=document-user-activation-required",
+      // Chromium's sandbox won't start in most containers, and it only opens this site.
+      "--no-sandbox",
+    ],
+    { stdio: ["ignore", "ignore", "ignore", "pipe", "pipe"] },
+  )
+  const closed = once(chromium, "exit")
+
+  try {
+    await use(await openTab(connect(chromium), `http://127.0.0.1:${server.address().port}/`))
+  } finally {
+    chromium.kill()
+    await closed
+    server.close()
+    await rm(profile, { recursive: true, force: true, maxRetries: 10 })
+  }
+}
+
+// Returns a function that makes a call in Chromium's DevTools protocol.
+function connect(chromium) {
+  const waiting = new Map()
+  let lastId = 0
+  let unfinished = ""
+  chromium.stdio[4].setEncoding("utf8").on("data", text => {
+    const messages = (unfinished + text).split("\0")
+    unfinished = messages.pop()
+    for (const message of messages.map(JSON.parse)) waiting.get(message.id)?.(message)
+  })
+
+  return (method, params, sessionId) =>
+    new Promise((resolve, reject) => {
+      setTimeout(() => reject(new Error(`${method} got no answer`)), 60_000).unref()
+      waiting.set(++lastId, ({ result, error }) =>
+        error ? reject(new Error(`${method}: ${error.message}`)) : resolve(result),
+      )
+      chromium.stdio[3].write(JSON.stringify({ id: lastId, method, params, sessionId }) + "\0")
+    })
+}
+
+async function openTab(call, address) {
+  const { targetId } = await call("Target.createTarget", { url: "about:blank" })
+  const { sessionId } = await call("Target.attachToTarget", { targetId, flatten: true })
+  const send = (method, params) => call(method, params, sessionId)
+
+  // Runs a function in the page. It can't see this script's variables, except as arguments.
+  async function run(code, ...args) {
+    const { result, exceptionDetails } = await send("Runtime.evaluate", {
+      expression: `(${code})(...${JSON.stringify(args)})`,
+      awaitPromise: true,
+      returnByValue: true,
+    })
+    if (exceptionDetails) throw new Error(exceptionDetails.exception.description)
+    return result.value
+  }
+
+  async function drag(...selectors) {
+    const points = []
+    for (const selector of selectors) points.push(await run(middleOf, selector))
+    const mouse = (type, point) =>
+      send("Input.dispatchMouseEvent", { type, ...point, button: "left", clickCount: 1 })
+    await mouse("mousePressed", points[0])
+    for (const point of points.slice(1)) await mouse("mouseMoved", point)
+    await mouse("mouseReleased", points.at(-1))
+  }
+
+  // The page's content policy would keep out the recorder.
+  await send("Page.enable")
+  await send("Page.setBypassCSP", { enabled: true })
+  await send("Page.navigate", { url: address })
+  await run(middleOf, "main")
+  return { run, drag, click: drag, collectGarbage: () => send("HeapProfiler.collectGarbage") }
+}
+
+// Waits for an element to be drawn.
+async function middleOf(selector) {
+  do await new Promise(requestAnimationFrame)
+  while (!document.querySelector(selector))
+  const { x, y, width, height } = document.querySelector(selector).getBoundingClientRect()
+  return { x: x + width / 2, y: y + height / 2 }
+}
