@@ -55,12 +55,26 @@ fn is_muffled(airway: Airway, length: Units, overtone: Int) -> Bool {
 // and the others are 3, 5, 7… times that. It muffles any overtone that's within a third of one of
 // them.
 pub fn muffles(length: Units, branch: Int, overtone: Int) -> Bool {
+  claim if branch > 0 and overtone > 0 {
+    result == any odd: Int { rings_near(length, branch, odd, overtone) }
+  }
+
   claim if branch > 0 and overtone * branch == length { result }
   claim if branch > 0 and overtone > 0 and (3 * overtone + 1) * branch < 3 * length { not result }
 
   // Counted in 1 ÷ branch of the pitch, those notes are the odd multiples of the length.
   gap = ((overtone * branch).floor_mod(2 * length) - length).abs()
+  spec nearest = 2 * (overtone * branch / (2 * length)) + 1
+  prove if branch > 0 and overtone > 0 {
+    rings_near(length, branch, nearest, overtone) == (3 * gap <= branch)
+  }
+
   3 * gap <= branch
+}
+
+// Whether an overtone is within a third of odd × length ÷ branch, with the fractions cleared.
+spec fn rings_near(length: Int, branch: Int, odd: Int, overtone: Int) -> Bool {
+  odd > 0 and odd % 2 == 1 and 3 * (overtone * branch - odd * length).abs() <= branch
 }
 
 // The notes that a branch swallows, as multiples of the pitch, as far as the last overtone's reach.
