@@ -34,6 +34,20 @@ test "the honk is the crest's, and the answer is the herd's" {
   expect multiples_heard(last_sound(), 420.0) == [1, 2, 3, 5, 6, 7, 8]
   wait(2s)
   expect multiples_heard(last_sound(), 280.0) == [1, 2, 4, 5, 6, 7, 8]
+  tab.click("Hear the herd")
+  expect multiples_heard(last_sound(), 280.0) == [1, 2, 4, 5, 6, 7, 8]
+}
+
+test "the deepest herd, and the honk that matches it, have its pitch and overtones" {
+  set_time_limit(3m)
+  tab = open_tab("/")
+  tab.click("Parasaurolophus")
+  call = last_sound()
+  expect multiples_heard(call, 84.0) == [1, 2, 3, 4, 6, 8]
+  solve(tab, "Parasaurolophus")
+  expect multiples_heard(last_sound(), 84.0) == [1, 2, 3, 4, 6, 8]
+  tab.click("Honk!")
+  expect last_sound() == call
 }
 
 test "either right route sounds just like the herd, with or without a loose piece" {

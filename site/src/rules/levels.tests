@@ -16,3 +16,6 @@ test "every crest starts out blocked, and each of its known answers is accepted"
 }
 
 expect all.size == 8
+
+// The tests of pitch and of the distance that's shown go up to passages of this length.
+expect all.all(level => level.crest.hollow.size <= 40)

@@ -26,3 +26,14 @@ test "each longer passage sounds deeper, up to more than any crest can hold" {
     before = hertz
   }
 }
+
+test "every choice of muffled overtones can be heard, in the highest honk and in a deep one" {
+  set_time_limit(2m)
+  length: Int = each(4, 28)
+  for bits in 0..128 {
+    muffled = overtones.filter(overtone => (bits >> (overtone - 2)) & 1 == 1)
+    samples = honk(Voice { length, muffled: Set.of(muffled) }, 1.2)
+    expect multiples_heard(samples, 1680.0 / F64(length))
+      == [1] + overtones.filter(overtone => not muffled.has(overtone))
+  }
+}

@@ -9,9 +9,15 @@ const signs_of_a_win = ".verdict.accepted, .verdict button, .herd.glad, .won"
 
 fn says(tab: BrowserTab) -> Text { tab.texts(css(".verdict p")).join("") }
 
-fn herd_scale(tab: BrowserTab) -> F64 {
+// The herd comes in from the upper right, and grows.
+data Stand { x: F64, y: F64, scale: F64 }
+
+fn herd_stand(tab: BrowserTab) -> Stand {
   style = tab.attribute(css("g.herd"), "style") else panic("the herd has a style")
-  style.cut_text("scale: ").1?.strip_suffix(";")?.to_float() else panic("no scale in {style}")
+  numbers =
+    style.replace("px", "").replace(";", "").words().list().filter_map(word => word.to_float())
+  [x, y, scale] = numbers else panic("can't read {style}")
+  Stand { x, y, scale }
 }
 
 test "the herd comes closer with each better honk, and says what's still wrong" {
@@ -108,6 +114,9 @@ test "a match wins that herd alone, and a wrong honk later sends it off but keep
   tab.click("Honk!")
   expect says(tab) == "The herd is 33 paces away. The pitch is right. Now let ×6 ring."
   expect tab.count(css(signs_of_a_win)) == 1
+  tab.click("Hatchling")
+  tab.click("Hypacrosaurus (reunited)")
+  expect says(tab) == "The herd is 100 paces away. Honk to call it closer."
   tab.reload()
   expect tab.count(css(".won")) == 1 and tab.is_visible("Hypacrosaurus (reunited)")
 }
@@ -116,7 +125,7 @@ test "even a distant herd is seen and said to be closer for each fault that's me
   set_time_limit(2m)
   tab = open_tab("/")
   tab.click("Parasaurolophus")
-  var scale = 0.0
+  var before = herd_stand(tab)
   for (passage, branch, paces) in [
     ("e ne se ne se", some("nw w"), "83.3"),
     ("e ne e se", some("nw w"), "82.6"),
@@ -129,7 +138,8 @@ test "even a distant herd is seen and said to be closer for each fault that's me
     tab.click("Honk!")
     expect says(tab).starts_with("The herd is {paces} paces away.")
     expect tab.name_of(css(".valley")) == "The herd, {paces} paces away"
-    expect herd_scale(tab) > scale
-    scale = herd_scale(tab)
+    now = herd_stand(tab)
+    expect now.x < before.x and now.y > before.y and now.scale > before.scale
+    before = now
   }
 }
