@@ -2,8 +2,8 @@
 
 A puzzle that honks. Fit tubes inside a duck-billed dinosaur's crest, from throat to nostril, until its call matches its herd's. The herd answers from across the valley, and walks closer as the honk improves. There are eight dinosaurs to bring home, and then endless invented strays. Every sound is synthesized by the page.
 
-    stet run     # serves it at http://127.0.0.1:8080
-    stet test    # needs Node 22.15 or later, and Chromium
+    stet run               # serves it at http://127.0.0.1:8080
+    stet test --scripts    # needs Node 22.15 or later, and Chromium
     stet prove
 
 **Drag** through the crest to carve a tube, **tap** a piece to turn it, or place pieces from the tray. Then press **Honk!** It works with a mouse, a finger or the keyboard, and the **?** button has the rest. Your work is saved in the browser.
@@ -16,28 +16,33 @@ It's written in Stet, whose pages are experimental. It has only been tried in Ch
 - Only pieces that are connected to the throat matter, and the same layout always gives the same honk. If the air can't reach the nostril, there's just a puff.
 - The **passage** is the shortest way from throat to nostril. Its pitch is 1680 Hz ÷ its length.
 - Any other connected tube is a **dead end**, which is measured from the passage to its tip. It muffles each overtone, from ×2 to ×8, that's within a third of passage ÷ dead end, or of 3, 5, 7… times that.
-- The herd accepts any layout with its pitch and just its muffled overtones, whatever the route. Otherwise it stands further off for each fault: one for each unit that the length is out by, and two for each wrong overtone.
+- The herd accepts any layout with its pitch and just its muffled overtones, whatever the route. Otherwise it stands further off for each fault: one for each unit that the length is out by, and two for each wrong overtone. Once a herd has been won, it stays marked as won.
 
 The brief doesn't say what loops do. Here, two ways of the same length are one passage, a longer way round is a dead end as far as its middle, and each tip of a forked branch counts. The model is a toy based on quarter-wave tubes, and the calls are invented.
 
 ## What's proved
 
-These hold for every layout, for calls that return.
+These hold for every layout, for calls that return. Those about hertz, paces and volume are for passages of up to a million units.
 
 - Air is traced by the fewest steps, to every cell that it can reach and to no others.
 - Two layouts have the same length and muffled overtones if they differ only in cells that the throat's air reaches in neither. So do the same pieces laid in any order.
-- There's a voice just when the air reaches the nostril, and an overtone is muffled just when one of the dead ends muffles it.
-- A dead end of exactly 1/n of the passage muffles ×n, and one that's too short to come within a third of ×n doesn't.
-- The herd accepts a voice just when its length and muffled overtones are the call's. A voice that's better in one way and worse in none has fewer faults.
+- There's a voice just when the air reaches the nostril, and an overtone is muffled just when it's within a third of passage ÷ dead end, or of an odd multiple of that, for one of the dead ends.
+- A longer passage has a lower pitch in hertz, whatever its route and its dead ends.
+- The herd accepts a voice just when its length and muffled overtones are the call's.
+- The record of wins gains a herd just when it's given a voice that matches that herd's call. No other change to it adds a win, and keeping a crest's pieces or a wrong honk doesn't lose one.
+- A voice that's better in one way and worse in none has fewer faults. Fewer faults put the herd fewer paces away, and give its answer more volume and less echo. Any voice brings it closer than a puff does, and only a match brings it all the way.
 - No piece is ever outside the crest, and no fossil in it is lost or reshaped.
+
+The proofs stop at these values. None says what the page passes to the rules, what it draws, or how it sounds.
 
 ## What's only tested
 
-- Which sides of a piece are open, when two join, where a dead end ends, and that a length counts the pieces. The proofs take these as definitions, and tests compare them with layouts that were drawn by hand.
-- The rest of the muffling rule, for every passage and dead end of up to 60 units.
-- The sound. Tests measure the pitch and overtones of the samples that the page sends to its speaker, and check that two right routes give the herd's own samples. No test listens to the browser's output, where the echo is added.
-- That fewer faults bring the herd closer.
-- That each of the eight dinosaurs can be won with the pointer, and that each of the first 150 strays has an answer.
+- Which sides of a piece are open, when two join, where a dead end ends, and that a length counts the pieces. The proofs take these as definitions. Tests compare them with layouts that were drawn by hand, and with a separate, plain model over random play.
+- That the page shows and saves the herd's verdict on the honk that was made. Tests try a near miss of each kind, and after every event of a page test, two `tested claim`s check that the page accepts, and has the herd arrive, only for its call. Wins are read back from the browser's storage on trust.
+- That the herd is drawn closer for a better honk, and that the paces shown fall with each fault, from 50 down. Beyond 80 paces they have a decimal, since whole numbers would tie.
+- The samples. Tests measure their pitch at every length from 4 to 40, and every choice of muffled overtones at two lengths. They check which samples and volumes the page sends to its speaker, and that two right routes give the herd's own samples.
+- What the browser plays. test/listen.mjs plays one dinosaur in Chromium and records its Web Audio output. It checks the pitch, overtones, side and length of each call, that the herd gets louder, and that Mute is silent. It stops short of the sound card, and can't say whether a honk is pleasant.
+- That each of the eight dinosaurs can be won with the pointer, and that each of the first 150 strays has an answer. The search that invents a stray checks its call each time, and isn't proved to end.
 - Carving, undo, saving, the keys, the chart and the herd's advice.
 
 ## The code
@@ -45,7 +50,7 @@ These hold for every layout, for calls that return.
 | In site/src | What it has |
 |-|-|
 | rules/ | The game, with no page. A `layout` is traced into an `airway`, which gives a `voice`, which the `herd` judges. `laws` has the proofs that compare layouts |
-| sound/ | The synthesizer, and the speaker that plays it |
+| sound/ | The synthesizer, where each sound is placed, and the speaker that plays it |
 | game.stet, calls.stet, keys.stet | The state of play |
 | views/ | The drawings and controls |
 
