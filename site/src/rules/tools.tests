@@ -42,3 +42,9 @@ test "no tool does anything outside the crest" (tool: Tool) {
   for cell in [throat, Cell { x: -2, y: 0 }, Cell { x: 1, y: 1 }] { tool.tap(edit layout, cell) }
   expect layout == before
 }
+
+test "a tap doesn't turn a fossil away from its own air to reach an empty cell" {
+  var layout = dragged(Layout(Crest.from_picture("  B S\n S . . .\nT")), throat, "ne ne e")
+  Tool.carve.tap(edit layout, Cell { x: 4, y: 0 })
+  expect airway.trace(layout).from_throat.has(Cell { x: 3, y: -1 })
+}

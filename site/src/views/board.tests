@@ -87,3 +87,10 @@ test "a second finger is ignored, and an interrupted drag changes nothing" {
   tab.cancel_touch()
   expect tubes(tab, "blocked") == 0 and tab.is_disabled("Undo")
 }
+
+test "a tap or a drag beside the hatchling's finished passage leaves it whole" {
+  tab = open_tab("/")
+  solve(tab, "Hatchling")
+  if each(true, false) { tap(tab, 2, 0) } else { drag(tab, 2, 0, "ne") }
+  expect tubes(tab, "passage") == 5
+}
