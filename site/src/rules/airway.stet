@@ -61,6 +61,8 @@ pub fn trace(layout: Layout) -> Airway {
   Airway { from_throat, from_nostril, passage, from_passage, dead_ends }
 }
 
+pub fn reaches(layout: Layout, cell: Cell) -> Bool { flow.measure(layout, at_throat).has(cell) }
+
 fn find_passage(from_throat: Steps, from_nostril: Steps, span: Int) -> Set<Cell> {
   claim is_passage(from_throat, from_nostril, span, result)
 

@@ -1,4 +1,5 @@
 // Carving, which picks and turns the pieces that it takes to lead a tube from cell to cell.
+import ./airway
 import ./crest { nostril, throat }
 import ./hex { Cell, Side }
 import ./layout { Layout }
@@ -25,6 +26,11 @@ pub fn close(edit layout: Layout, cell: Cell, side: Side) {
     some(smaller) => layout.put(cell, smaller)
     none => layout.remove(cell)
   }
+}
+
+// Whether a change stops air that used to reach the nostril, as turning a fossil to fit can.
+pub fn blocks_passage(before: Layout, after: Layout) -> Bool {
+  airway.reaches(before, nostril) and not airway.reaches(after, nostril)
 }
 
 fn opened(take layout: Layout, cell: Cell, side: Side, entered_by: Side?) -> Layout? {

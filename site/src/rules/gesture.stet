@@ -21,7 +21,11 @@ pub fn Gesture.move_to(edit self, cell: Cell) {
   }
 
   match edit self {
-    :carving(stroke) => stroke.move_to(cell)
+    :carving(stroke) => {
+      var further = copy stroke
+      further.move_to(cell)
+      if not further.blocks_passage() { stroke = further }
+    }
     :erasing(layout) => Tool.erase.tap(edit layout, cell)
     :tapping(_, _, _) => {}
   }

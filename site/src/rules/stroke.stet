@@ -16,6 +16,8 @@ fn Stroke.tip(self) -> read Stop { @later.last() else @start }
 
 pub fn Stroke.layout(self) -> read Layout { @tip().layout }
 
+pub fn Stroke.blocks_passage(self) -> Bool { carving.blocks_passage(@start.layout, @layout()) }
+
 fn Stroke.cells(self) -> List<Cell> { [@start.cell] + @later.map(stop => stop.cell) }
 
 // Carves on to a neighboring cell, if that can be done. Going back a cell takes that step back.

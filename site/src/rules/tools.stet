@@ -50,8 +50,11 @@ fn extend_to(edit layout: Layout, cell: Cell) {
     (not layout.opens(source, side.opposite()), layout.joined_sides(source).size, -reached[source])
   })
 
-  match sides.filter_map(side => carving.joined(layout, cell, side)).first() {
-    some(extended) => layout = extended
+  // Turning a fossil toward the cell can cut it off from its own air.
+  var choices = sides.filter_map(side => carving.joined(layout, cell, side))
+  choices.retain(after => airway.reaches(after, cell) and not carving.blocks_passage(layout, after))
+  match choices.first() {
+    some(extended) => layout = copy extended
     none => place(edit layout, cell, :bend)
   }
 }
