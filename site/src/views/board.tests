@@ -94,3 +94,10 @@ test "a tap or a drag beside the hatchling's finished passage leaves it whole" {
   if each(true, false) { tap(tab, 2, 0) } else { drag(tab, 2, 0, "ne") }
   expect tubes(tab, "passage") == 5
 }
+
+test "a branch that's pulled toward the bone doesn't turn the piece that it began at" {
+  tab = open_empty_crest()
+  drag(tab, 0, 0, "e e e")
+  drag(tab, 2, 0, "se")
+  expect tubes(tab, "passage") == 4
+}
