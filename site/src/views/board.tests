@@ -1,5 +1,7 @@
 import test_tabs { BrowserTab, css, open_tab }
 import ../player { begin_drag, drag, point_at, solve, tap, tubes }
+import ../rules/hex { Side }
+import ../rules/levels
 
 with test_tabs
 
@@ -100,4 +102,32 @@ test "a branch that's pulled toward the bone doesn't turn the piece that it bega
   drag(tab, 0, 0, "e e e")
   drag(tab, 2, 0, "se")
   expect tubes(tab, "passage") == 4
+}
+
+fn slide(tab: BrowserTab, cell: Cell, by: geometry.Point) {
+  goal = geometry.center(cell) + by
+  point_at(tab, cell)
+  tab.pointer_down()
+  tab.point_at(css(".board"), goal.x, goal.y)
+  tab.pointer_up()
+}
+
+test "a press that slips is still a tap, but one that's dragged off any edge is not" {
+  set_time_limit(3m)
+  tab = open_tab("/")
+  solve(tab, "Velafrons")
+  hollow = levels.all[1].crest.hollow
+  for cell in hollow {
+    socket = css("#cell_{cell.x}_{cell.y}")
+    before = tab.name_of(socket)
+    if before.ends_with("empty") { continue }
+    for side in Side.all.filter(side => not hollow.has(cell.neighbor(side))) {
+      if [throat, nostril].has(cell.neighbor(side)) { continue }
+      slide(tab, cell, geometry.step(side) * 0.6)
+      expect tab.name_of(socket) != before
+      tab.click("Undo")
+      slide(tab, cell, geometry.step(side))
+      expect tab.name_of(socket) == before
+    }
+  }
 }
