@@ -125,10 +125,14 @@ pub fn cell_pressed(crest: Crest, point: Point) -> Cell? {
   }
 }
 
-// A drag that only clips a cell's corner doesn't enter it.
+// A drag that only clips a cell's corner doesn't enter it. Beyond the outline it's in a cell of
+// bone, where nothing can be carved, but a press that gets there is no longer a tap.
 pub fn cell_crossed(crest: Crest, point: Point) -> Cell? {
   cell = try nearest_cell(crest, point)
-  if (center(cell) - point).length() <= half_width + 0.5 { cell } else { none }
+  distance = (center(cell) - point).length()
+  if distance <= half_width + 0.5 { return cell }
+  if distance <= bone_radius { return none }
+  Side.all.map(side => cell.neighbor(side)).min_by(bone => (center(bone) - point).length())
 }
 
 fn nearest_cell(crest: Crest, point: Point) -> Cell? {
