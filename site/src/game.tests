@@ -1,4 +1,4 @@
-import test_tabs { css, open_blank_tab, open_tab }
+import test_tabs { BrowserTab, css, open_blank_tab, open_tab }
 import ./player { begin_drag, drag, solve, tubes }
 
 with test_tabs
@@ -76,4 +76,20 @@ test "a stray that another tab calls up hasn't heard the honk that was made at t
   second.click("Next dinosaur")
   expect first.texts(css(".story h2")) == ["Bombotitan"]
   expect first.texts(css(".verdict p")) == ["The herd is 100 paces away. Honk to call it closer."]
+}
+
+fn open_stray_with_work() -> BrowserTab {
+  tab = open_tab("/")
+  tab.click("Cornusaurus")
+  drag(tab, 1, -1, "ne ne e")
+  tab
+}
+
+test "a double click on the last dinosaur's Next doesn't throw away the stray's tubes" {
+  set_time_limit(2m)
+  tab = open_stray_with_work()
+  solve(tab, "Parasaurolophus")
+  tab.click("Honk!")
+  tab.double_click("Next dinosaur")
+  expect tab.texts(css(".story h2")) == ["Cornusaurus"] and tab.count(css(".cell .trunk")) == 10
 }
