@@ -93,3 +93,24 @@ test "a double click on the last dinosaur's Next doesn't throw away the stray's 
   tab.double_click("Next dinosaur")
   expect tab.texts(css(".story h2")) == ["Cornusaurus"] and tab.count(css(".cell .trunk")) == 10
 }
+
+test "no button loses a stray's tubes without a question or an Undo" {
+  set_time_limit(3m)
+  tab = open_stray_with_work()
+  pieces = css(".cell .trunk")
+  groups = [".history", ".tools", ".calls", "header", ".levels", ".verdict"]
+  expect groups.sum(group => tab.count(css("{group} > button"))) == tab.count(css("button"))
+  for group in groups {
+    for place in 1..=tab.count(css("{group} > button")) {
+      button = css("{group} > button:nth-of-type({place})")
+      if tab.is_enabled(button) { tab.click(button) }
+      tab.press("escape")
+      if group == ".levels" { tab.click("Cornusaurus") }
+      for way_back in ["Redo", "Undo"] {
+        if tab.count(pieces) != 10 and tab.is_enabled(way_back) { tab.click(way_back) }
+      }
+
+      expect tab.texts(css(".story h2")) == ["Cornusaurus"] and tab.count(pieces) == 10
+    }
+  }
+}
