@@ -1,6 +1,7 @@
 // A game in which the player plumbs a duck-billed dinosaur's crest, until its honk matches its
 // herd's.
 import icons { Icon }
+import widgets/dialog
 import widgets/tabs
 import widgets/tooltips
 import ./calls
@@ -59,6 +60,7 @@ view Page() {
       </div>
     </main>
     <tooltips.Tooltips/>
+    <dialog.ConfirmDialog/>
     if @shows_help { <Help on.close={@shows_help = false}/> }
   </div>
 }

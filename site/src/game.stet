@@ -1,6 +1,7 @@
 // The state of play: which dinosaur is on show, and what's in its crest.
 import storage
 import extra/undo
+import widgets/dialog
 import ./calls
 import ./rules/airway { trace }
 import ./rules/gesture { Gesture }
@@ -74,11 +75,28 @@ pub fn open_level(index: Int) {
   if index != @level_index { enter(index) }
 }
 
-pub fn open_next_level() {
+pub action open_next_level() {
+  skip if running
+
   if not @is_stray { return enter(@level_index + 1) }
   current = @level
+  is_unfinished = @kept != Layout(current.crest) and not @is_accepted
+  if is_unfinished and not await agrees_to_leave(current) { return }
+
+  // Another tab may have called up a new stray while the question was open.
+  if @level != current { return }
   @saved.change(it => it.replace_stray(current))
   enter(stray_index)
+}
+
+fn agrees_to_leave(stray: Level) -> Bool {
+  await dialog.confirm(
+    "Leave {stray.name} behind?",
+    detail: "A new stray takes its place, and the tubes in this crest are lost.",
+    accept: "Leave it",
+    decline: "Keep trying",
+    is_destructive: true,
+  )
 }
 
 fn enter(index: Int) {

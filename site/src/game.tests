@@ -60,6 +60,7 @@ test "a stray stays until the next is asked for, which starts afresh" {
   expect tab.name_of(css("#cell_0_0")) == tapped
   tab.click("Honk!")
   tab.click("Next dinosaur")
+  tab.click("Leave it")
   expect tab.texts(css(".story h2")) == ["Bombotitan"] and tab.count(css(".cell .trunk")) == 6
   expect tab.has_text(css(".verdict"), "Honk to call it closer.")
   expect tab.stored(:local, "progress") == `{"last_open":8,"stray_number":2,"work":{}}`
@@ -74,6 +75,7 @@ test "a stray that another tab calls up hasn't heard the honk that was made at t
   second.click(css("#cell_0_0"))
   expect first.has_text(css(".verdict"), "That was just a puff.")
   second.click("Next dinosaur")
+  second.click("Leave it")
   expect first.texts(css(".story h2")) == ["Bombotitan"]
   expect first.texts(css(".verdict p")) == ["The herd is 100 paces away. Honk to call it closer."]
 }
@@ -113,4 +115,33 @@ test "no button loses a stray's tubes without a question or an Undo" {
       expect tab.texts(css(".story h2")) == ["Cornusaurus"] and tab.count(pieces) == 10
     }
   }
+}
+
+test "Next asks nothing if the stray is untouched, or its herd has just come" {
+  set_time_limit(2m)
+  tab = open_blank_tab()
+  tab.store(:local, "progress", `{"last_open":8,"stray_number":12}`)
+  tab.visit("/")
+  tab.click("Next dinosaur")
+  drag(tab, 0, 0, "nw nw e se ne se ne se se")
+  drag(tab, 2, -2, "ne nw e se se se")
+  drag(tab, -2, -2, "w ne ne")
+  tab.click("Honk!")
+  expect tab.is_visible("The herd knows you!")
+  tab.click("Next dinosaur")
+  expect tab.texts(css(".story h2")) == ["Tubarhinus"] and tab.count(css(".won")) == 0
+}
+
+test "agreeing to leave one stray doesn't throw away the next, which another tab has begun" {
+  set_time_limit(2m)
+  first = open_stray_with_work()
+  first.click("Next dinosaur")
+  second = open_tab("/")
+  second.click("Next dinosaur")
+  second.click("Leave it")
+  second.click(css("#cell_0_0"))
+  tapped = second.name_of(css("#cell_0_0"))
+  first.click("Leave it")
+  expect second.texts(css(".story h2")) == ["Bombotitan"]
+  expect second.name_of(css("#cell_0_0")) == tapped
 }
