@@ -1,0 +1,11 @@
+import ./strays
+
+test "a late save from another tab doesn't pass a win to the next stray with that name" {
+  (first, namesake) = (strays.level(1), strays.level(36))
+  expect first.name == namesake.name and first.call != namesake.call
+  var progress = Progress()
+  progress.replace_stray(first)
+  progress.hear(first, first.call)
+  for number in 2..36 { progress.replace_stray(strays.level(u32(number))) }
+  expect progress.stray_number == 36 and not progress.is_won(namesake.name)
+}
