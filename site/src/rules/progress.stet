@@ -23,8 +23,16 @@ pub type Progress {
       if @is_won(name) { (old self).is_won(name) }
     }
   }
+  // Nothing takes a win from one of the real dinosaurs.
+  claim every method {
+    every name: Text {
+      if is_real(name) and (old self).is_won(name) { @is_won(name) }
+    }
+  }
 
 pub Progress is Json
+
+fn is_real(name: Str) -> Bool { levels.all.any(level => level.name == name) }
 
 pub fn Progress.new() -> Progress {
   claim every name: Text { not result.is_won(name) }
@@ -50,6 +58,11 @@ pub fn Progress.hear(edit self, level: Level, honk: Voice?) {
 pub fn Progress.replace_stray(edit self, stray: Level) {
   claim every name: Text {
     @is_won(name) == ((old self).is_won(name) and name != stray.name)
+  }
+
+  // A new stray starts with nothing, though an earlier one may have had its name.
+  claim if @stray_number != old @stray_number {
+    every name, _ in @work { is_real(name) }
   }
 
   _ = @work.swap_remove(stray.name)
