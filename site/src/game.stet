@@ -79,19 +79,16 @@ pub action open_next_level() {
   skip if running
 
   if not @is_stray { return enter(@level_index + 1) }
-  current = @level
-  is_unfinished = @kept != Layout(current.crest) and not @is_accepted
-  if is_unfinished and not await agrees_to_leave(current) { return }
-
-  // Another tab may have called up a new stray while the question was open.
-  if @level != current { return }
-  @saved.change(it => it.replace_stray(current))
+  number = @stray_number
+  is_unfinished = @kept != Layout(@level.crest) and not @is_accepted
+  if is_unfinished and not await agrees_to_leave(@level.name) { return }
+  @saved.change(it => it.replace_stray(number))
   enter(stray_index)
 }
 
-fn agrees_to_leave(stray: Level) -> Bool {
+fn agrees_to_leave(name: Text) -> Bool {
   await dialog.confirm(
-    "Leave {stray.name} behind?",
+    "Leave {name} behind?",
     detail: "A new stray takes its place, and the tubes in this crest are lost.",
     accept: "Leave it",
     decline: "Keep trying",

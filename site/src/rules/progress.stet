@@ -54,10 +54,13 @@ pub fn Progress.hear(edit self, level: Level, honk: Voice?) {
   if herd.accepts(level.call, honk) { @work.get_or_insert(level.name, Work {}).is_won = true }
 }
 
-// Only one stray is remembered, so that what's saved doesn't grow.
-pub fn Progress.replace_stray(edit self, stray: Level) {
-  claim every name: Text {
-    @is_won(name) == ((old self).is_won(name) and name != stray.name)
+// Only one stray is remembered, so that what's saved doesn't grow. This does nothing if another tab
+// has already replaced the stray with this number.
+pub fn Progress.replace_stray(edit self, number: u32) {
+  claim if number == old @stray_number {
+    @stray_number == number +% 1
+  } else {
+    identical(self, old self)
   }
 
   // A new stray starts with nothing, though an earlier one may have had its name.
@@ -65,7 +68,8 @@ pub fn Progress.replace_stray(edit self, stray: Level) {
     every name, _ in @work { is_real(name) }
   }
 
-  _ = @work.swap_remove(stray.name)
+  if number != @stray_number { return }
+  @work.retain((name, _) => is_real(name))
   @stray_number = @stray_number +% 1
 }
 
