@@ -12,6 +12,8 @@ pub type Layout { pub readonly crest: Crest, pub readonly pieces: Map<Cell, Piec
   }
 
 pub fn Layout.new(take crest: Crest) -> Layout {
+  claim identical(result.crest, old crest)
+
   var pieces = crest.fossils
   pieces.retain((cell, _) => crest.hollow.has(cell))
   Layout { crest, pieces }

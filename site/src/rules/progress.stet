@@ -29,8 +29,14 @@ pub type Progress {
       if is_real(name) and (old self).is_won(name) { @is_won(name) }
     }
   }
+  // Opening a dinosaur or honking changes nobody's pieces.
+  claim every method except [keep, replace_stray] {
+    every name: Text { @pieces(name) == (old self).pieces(name) }
+  }
 
 pub Progress is Json
+
+fn Progress.pieces(self, name: Str) -> List<Placed> { @work.get(name)?.pieces else [] }
 
 fn is_real(name: Str) -> Bool { levels.all.any(level => level.name == name) }
 
@@ -68,6 +74,10 @@ pub fn Progress.replace_stray(edit self, number: u32) {
     every name, _ in @work { is_real(name) }
   }
 
+  claim every name: Text {
+    if is_real(name) { @pieces(name) == (old self).pieces(name) }
+  }
+
   if number != @stray_number { return }
   @work.retain((name, _) => is_real(name))
   @stray_number = @stray_number +% 1
@@ -76,15 +86,18 @@ pub fn Progress.replace_stray(edit self, number: u32) {
 // Saved pieces are put back one by one, so any that the crest can't hold are left out.
 pub fn Progress.layout(self, level: Level) -> Layout {
   var layout = Layout(level.crest)
-  if @work.get(level.name) is some(work) {
-    for placed in work.pieces { layout.put(placed.cell, placed.piece) }
-  }
-
+  for placed in @pieces(level.name) { layout.put(placed.cell, placed.piece) }
   layout
 }
 
 pub fn Progress.keep(edit self, level: Level, layout: Layout) {
   claim every name: Text { @is_won(name) == (old self).is_won(name) }
+  claim every name: Text {
+    name == level.name or @pieces(name) == (old self).pieces(name)
+  }
+
+  claim every cell, piece in layout.pieces { @pieces(level.name).has(Placed { cell, piece }) }
+  claim every placed in @pieces(level.name) { layout.pieces.get(placed.cell) == placed.piece }
 
   edit work = @work.get_or_insert(level.name, Work {})
   work.pieces = layout.pieces.map((cell, piece) => Placed { cell, piece })
