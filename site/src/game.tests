@@ -145,3 +145,15 @@ test "agreeing to leave one stray doesn't throw away the next, which another tab
   expect second.texts(css(".story h2")) == ["Bombotitan"]
   expect second.name_of(css("#cell_0_0")) == tapped
 }
+
+test "Start over can still be undone after a look at another dinosaur in another tab" {
+  set_time_limit(2m)
+  first = open_tab("/")
+  solve(first, "Velafrons")
+  second = open_tab("/")
+  first.click("Start over")
+  second.click("Hatchling")
+  expect first.is_enabled("Undo")
+  first.click("Undo")
+  expect tubes(first, "passage") == 8
+}
