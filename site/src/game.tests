@@ -157,3 +157,23 @@ test "Start over can still be undone after a look at another dinosaur in another
   first.click("Undo")
   expect tubes(first, "passage") == 8
 }
+
+test "another tab costs this one its drag and its Undo just when it changes this crest" {
+  set_time_limit(3m)
+  (dinosaur, control, changes_crest) = each(
+    ("Cornusaurus", "Honk!", false),
+    ("Hatchling", "cell", false),
+    ("Hatchling", "Start over", false),
+    ("Cornusaurus", "cell", true),
+    ("Cornusaurus", "Start over", true),
+  )
+
+  first = open_stray_with_work()
+  second = open_tab("/")
+  begin_drag(first, 2, -2, "w")
+  second.click(dinosaur)
+  second.click(if control == "cell" { css("#cell_0_0") } else { control })
+  first.pointer_up()
+  expect first.count(css("#cell_0_-2 .trunk")) == if changes_crest { 0 } else { 1 }
+  expect first.is_disabled("Undo") == changes_crest
+}
