@@ -53,6 +53,9 @@ pub live layout = @gesture?.preview() else @kept
 pub live airway = trace(@layout)
 pub live honk = voice.of(@airway)
 
+// The crest as this tab last knew it, which is what its gesture and its history follow from.
+var known = @kept
+
 pub live heard = if @last_attempt is some(attempt) and attempt.level == @level {
   Heard.honk(attempt.honk)
 } else {
@@ -102,6 +105,7 @@ fn enter(index: Int) {
   @last_attempt = none
   @gesture = none
   @saved.change(it => it.open(index))
+  @known = @kept
   listen()
 }
 
@@ -172,11 +176,14 @@ fn keep(changed: Layout) {
   before = @honk
   current = @level
   @saved.change(it => it.keep(current, changed))
+  @known = @kept
   if @honk is some(after) and before != after { calls.toot(after) }
 }
 
-// Finishing a gesture or undoing a step would now wipe out what the other tab did.
+// If the other tab changed this crest, finishing a gesture or undoing a step would wipe that out.
 fn follow_other_tab() {
+  if @kept == @known { return }
+  @known = @kept
   @gesture = none
   @history.clear()
 }
