@@ -109,3 +109,14 @@ test "the herd answers from where the honk has left it, and louder as it comes c
   tab.click("Start over")
   expect answer_volume(tab) == 0.45
 }
+
+test "a stray's herd doesn't answer after another tab has called up the next" {
+  first = open_tab("/")
+  first.click("Cornusaurus")
+  old_call = last_sound()
+  second = open_tab("/")
+  first.click("Honk!")
+  second.click("Next dinosaur")
+  wait(5s)
+  expect last_sound() != old_call
+}
