@@ -1,4 +1,4 @@
-import test_tabs { BrowserTab, open_tab, wait }
+import test_tabs { BrowserTab, css, open_tab, wait }
 import ./player { drag, solve, tap }
 import ./sound/ear { multiples_heard }
 
@@ -119,4 +119,20 @@ test "a stray's herd doesn't answer after another tab has called up the next" {
   second.click("Next dinosaur")
   wait(5s)
   expect last_sound() != old_call
+}
+
+test "however the herd changes after a honk, only the one on show is heard from then on" {
+  set_time_limit(2m)
+  tab = open_tab("/")
+  tab.click("Cornusaurus")
+  other = open_tab("/")
+  other.click("Mute")
+  tab.click("Honk!")
+  since = Speaker.play.calls.size
+  (chooser, control) = each((tab, "Velafrons"), (tab, "Next dinosaur"), (other, "Next dinosaur"))
+  chooser.click(control)
+  wait(5s)
+  expect tab.count(css(".wave, .blowing")) == 0
+  tab.click("Hear the herd")
+  for call in Speaker.play.calls[since..] { expect call.args.samples == last_sound() }
 }
