@@ -39,6 +39,12 @@ pub action herd_calls(call: Voice, paces: F64, after: Duration = 0s) {
   @caller = :nobody
 }
 
+// A herd that has gone doesn't answer.
+pub fn drop_answer() {
+  herd_calls.stop()
+  @caller = :nobody
+}
+
 // A quiet try-out of a new voice, which the herd doesn't hear.
 pub fn toot(voice: Voice) {
   play(synth.honk(voice, toot_seconds), Placing { ..nearby, volume: 0.35, echo: 0.0 })

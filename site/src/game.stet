@@ -183,6 +183,7 @@ fn keep(changed: Layout) {
 // If the other tab changed this crest, finishing a gesture or undoing a step would wipe that out.
 fn follow_other_tab() {
   if @kept == @known { return }
+  if @kept.crest != @known.crest { calls.drop_answer() }
   @known = @kept
   @gesture = none
   @history.clear()
