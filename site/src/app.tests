@@ -28,3 +28,9 @@ test "random play doesn't break the page" {
   tab = open_tab("/")
   expect tab.run_random_steps(60) succeeds
 }
+
+test "the herd can be seen on a phone that's held sideways" {
+  tab = open_tab("/")
+  tab.resize(844, 390)
+  expect tab.bounding_box(css(".valley")).height >= 100.0
+}
