@@ -34,3 +34,19 @@ test "the herd can be seen on a phone that's held sideways" {
   tab.resize(844, 390)
   expect tab.bounding_box(css(".valley")).height >= 100.0
 }
+
+test "the herd has room, and a cell can be pressed, in a window of any shape" {
+  set_time_limit(3m)
+  tab = open_tab("/")
+  tab.click(each("Parasaurolophus", "Cornusaurus"))
+
+  // These widths are on either side of each change of layout.
+  for width in [320, 700, 710, 890, 900, 1080, 1100, 1920] {
+    for height in [320, 600, 1000] {
+      tab.resize(width, height)
+      expect tab.bounding_box(css(".valley")).height >= 100.0
+      expect tab.bounding_box(css("#cell_0_0")).height >= 20.0
+      expect not tab.overflows_horizontally(css("html"))
+    }
+  }
+}
