@@ -70,7 +70,7 @@ h1 { margin: 0 auto 0 0; font-size: 1.5rem; }
 
 .stage {
   display: grid;
-  grid-template: "portrait story" auto "portrait valley" minmax(0, 1fr) / minmax(0, 3fr) minmax(0, 2fr);
+  grid-template: "portrait story" auto "portrait valley" minmax(9.5rem, 1fr) / minmax(0, 3fr) minmax(0, 2fr);
   margin: 0;
   padding: 0 max(0px, 50vw - 56rem);
   overflow: clip;
