@@ -8,7 +8,8 @@ import { extname, join } from "node:path"
 
 const contentTypes = { ".html": "text/html", ".js": "text/javascript", ".css": "text/css" }
 
-// Gives `use` a tab that's at the site, and closes everything afterward.
+// Gives `use` a tab that's at the site, and closes everything afterward. Its second argument kills
+// Chromium, starts it again, and gives a new tab.
 export async function withTab(site, use) {
   const server = createServer(async (request, response) => {
     const path = new URL(request.url, "http://site").pathname.replace(/\/$/, "/index.html")
@@ -19,6 +20,25 @@ export async function withTab(site, use) {
   await once(server.listen(0, "127.0.0.1"), "listening")
 
   const profile = await mkdtemp(join(tmpdir(), "crest-"))
+  let chromium = launch(profile)
+  const open = () => openTab(chromium.call, `http://127.0.0.1:${server.address().port}/`)
+
+  async function crash() {
+    await chromium.kill()
+    chromium = launch(profile)
+    return open()
+  }
+
+  try {
+    await use(await open(), crash)
+  } finally {
+    await chromium.kill()
+    server.close()
+    await rm(profile, { recursive: true, force: true, maxRetries: 10 })
+  }
+}
+
+function launch(profile) {
   const chromium = spawn(
     process.env.CHROME ?? process.env.CHROME_PATH ?? "chromium",
     [
@@ -33,18 +53,17 @@ export async function withTab(site, use) {
       // Chromium's sandbox won't start in most containers, and it only opens this site.
       "--no-sandbox",
     ],
-    { stdio: ["ignore", "ignore", "ignore", "pipe", "pipe"] },
+    // It gets its own process group, so that its helpers die with it and can't finish a save.
+    { stdio: ["ignore", "ignore", "ignore", "pipe", "pipe"], detached: true },
   )
-  const closed = once(chromium, "exit")
+  const closed = once(chromium, "close")
 
-  try {
-    await use(await openTab(connect(chromium), `http://127.0.0.1:${server.address().port}/`))
-  } finally {
-    chromium.kill()
+  async function kill() {
+    process.kill(-chromium.pid, "SIGKILL")
     await closed
-    server.close()
-    await rm(profile, { recursive: true, force: true, maxRetries: 10 })
   }
+
+  return { call: connect(chromium), kill }
 }
 
 // Returns a function that makes a call in Chromium's DevTools protocol.
