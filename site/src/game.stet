@@ -1,4 +1,5 @@
 // The state of play: which dinosaur is on show, and what's in its crest.
+import json
 import storage
 import extra/undo
 import widgets/dialog
@@ -20,7 +21,12 @@ const stray_index = levels.all.size
 // The last thing that this herd heard. A honk with no voice is a puff.
 pub type Heard = nothing | honk(Voice?)
 
-live saved = storage.slot("progress", Progress(), on.outside_change: follow_other_tab())
+// Work is saved in :unsent, which outlasts a killed browser. Until there's some there, play goes on
+// from what earlier versions of the page saved in :local.
+var older_save = json.try_decode<Progress>(Storage.get(:local, "progress") else "") else Progress()
+
+live saved =
+  storage.slot("progress", @older_save, area: :unsent, on.outside_change: follow_other_tab())
 
 // Another tab can swap the stray that's on show, so a honk is kept with the herd that it was for.
 type Attempt { level: Level, honk: Voice? }

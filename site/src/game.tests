@@ -34,13 +34,13 @@ test "saved nonsense can't put a piece outside the crest or change a fossil" {
   outside = `{"cell":{"x":-2,"y":0},"piece":{"shape":"bend"}}`
   on_fossil = `{"cell":{"x":0,"y":0},"piece":{"shape":"dead_end"}}`
   inside = `{"cell":{"x":2,"y":0},"piece":{"shape":"bend"}}`
-  tab = open_blank_tab()
+  tab = open_tab("/")
   tab.store(
-    :local,
+    :unsent,
     "progress",
     `{"last_open":99,"work":{"Hatchling":{"pieces":[` + "{outside},{on_fossil},{inside}" + `]}}}`,
   )
-  tab.visit("/")
+  tab.reload()
   expect tab.count(css(".cell .trunk")) == 6 and tab.count(css(".cell .bulb")) == 0
 }
 
@@ -63,7 +63,7 @@ test "a stray stays until the next is asked for, which starts afresh" {
   tab.click("Leave it")
   expect tab.texts(css(".story h2")) == ["Bombotitan"] and tab.count(css(".cell .trunk")) == 6
   expect tab.has_text(css(".verdict"), "Honk to call it closer.")
-  expect tab.stored(:local, "progress") == `{"last_open":8,"stray_number":2,"work":{}}`
+  expect tab.stored(:unsent, "progress") == `{"last_open":8,"stray_number":2,"work":{}}`
 }
 
 test "a stray that another tab calls up hasn't heard the honk that was made at the last one" {
@@ -119,9 +119,9 @@ test "no button loses a stray's tubes without a question or an Undo" {
 
 test "Next asks nothing if the stray is untouched, or its herd has just come" {
   set_time_limit(2m)
-  tab = open_blank_tab()
-  tab.store(:local, "progress", `{"last_open":8,"stray_number":12}`)
-  tab.visit("/")
+  tab = open_tab("/")
+  tab.store(:unsent, "progress", `{"last_open":8,"stray_number":12}`)
+  tab.reload()
   tab.click("Next dinosaur")
   drag(tab, 0, 0, "nw nw e se ne se ne se se")
   drag(tab, 2, -2, "ne nw e se se se")
@@ -176,4 +176,20 @@ test "another tab costs this one its drag and its Undo just when it changes this
   first.pointer_up()
   expect first.count(css("#cell_0_-2 .trunk")) == if changes_crest { 0 } else { 1 }
   expect first.is_disabled("Undo") == changes_crest
+}
+
+test "play goes on from an earlier version's save, which doesn't come back over newer work" {
+  set_time_limit(2m)
+  bend = `{"cell":{"x":2,"y":0},"piece":{"shape":"bend"}}`
+  work = `"Hatchling":{"is_won":true},"Velafrons":{"pieces":[` + bend + `]}`
+  older = `{"last_open":1,"stray_number":2,"work":{` + work + `}}`
+  tab = open_blank_tab()
+  tab.store(:local, "progress", older)
+  tab.visit("/")
+  expect tab.texts(css(".story h2")) == ["Velafrons"] and tubes(tab, "loose") == 1
+  tab.click("Start over")
+  tab.reload()
+  expect tab.texts(css(".story h2")) == ["Velafrons"] and tubes(tab, "loose") == 0
+  expect tab.is_visible("Hatchling (reunited)") and tab.is_visible("Bombotitan")
+  expect tab.stored(:local, "progress") == older
 }
