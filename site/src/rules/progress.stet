@@ -25,8 +25,8 @@ pub type Progress {
   }
   // Nothing takes a win from one of the real dinosaurs.
   claim every method {
-    every name: Text {
-      if is_real(name) and (old self).is_won(name) { @is_won(name) }
+    every level in levels.all {
+      if (old self).is_won(level.name) { @is_won(level.name) }
     }
   }
   // Opening a dinosaur or honking changes nobody's pieces.
@@ -37,8 +37,6 @@ pub type Progress {
 pub Progress is Json
 
 fn Progress.pieces(self, name: Str) -> List<Placed> { @work.get(name)?.pieces else [] }
-
-fn is_real(name: Str) -> Bool { levels.all.any(level => level.name == name) }
 
 pub fn Progress.new() -> Progress {
   claim every name: Text { not result.is_won(name) }
@@ -71,17 +69,19 @@ pub fn Progress.replace_stray(edit self, number: u32) {
 
   // A new stray starts with nothing, though an earlier one may have had its name.
   claim if @stray_number != old @stray_number {
-    every name, _ in @work { is_real(name) }
+    every name, _ in @work {
+      any level in levels.all { level.name == name }
+    }
   }
 
-  claim every name: Text {
-    if is_real(name) { @pieces(name) == (old self).pieces(name) }
-  }
+  claim every level in levels.all { @pieces(level.name) == (old self).pieces(level.name) }
 
   if number != @stray_number { return }
   @work.retain((name, _) => is_real(name))
   @stray_number = @stray_number +% 1
 }
+
+fn is_real(name: Str) -> Bool { levels.all.any(level => level.name == name) }
 
 // Saved pieces are put back one by one, so any that the crest can't hold are left out.
 pub fn Progress.layout(self, level: Level) -> Layout {
