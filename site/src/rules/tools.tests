@@ -1,6 +1,9 @@
+import ./answers
 import ./crest { Crest, throat }
 import ./gesture { Gesture }
+import ./levels
 import ./sketch { dragged, trail }
+import ./voice
 
 const first = Cell { x: 0, y: 0 }
 const second = Cell { x: 2, y: 0 }
@@ -47,4 +50,37 @@ test "a tap doesn't turn a fossil away from its own air to reach an empty cell" 
   var layout = dragged(Layout(Crest.from_picture("  B S\n S . . .\nT")), throat, "ne ne e")
   Tool.carve.tap(edit layout, Cell { x: 4, y: 0 })
   expect airway.trace(layout).from_throat.has(Cell { x: 3, y: -1 })
+}
+
+// Places a piece of this kind, and turns it until it's open the same way, if it can be.
+fn lay(edit layout: Layout, cell: Cell, wanted: piece.Piece) {
+  for _ in 0..7 {
+    if layout.pieces.get(cell)?.open_sides() == wanted.open_sides() { return }
+    Tool.place(wanted.shape.kind).tap(edit layout, cell)
+  }
+}
+
+// The keyboard has no drag, and the tray has one Fork for four shapes.
+test "every known answer can be built by taps alone" {
+  level = levels.all[each(0..8)]
+  for answer in answers.to(level.name) {
+    var wanted = Layout(level.crest), layout = Layout(level.crest)
+    for drag in answer { wanted = dragged(wanted, drag.from, drag.moves) }
+
+    // A fork takes its shape from the neighbors that face it, so it's laid again once they're all
+    // in, and any spare fossil has been turned away.
+    for cell, piece in wanted.pieces { lay(edit layout, cell, piece) }
+    for cell, piece in wanted.pieces {
+      if piece.shape.kind != :fork { continue }
+      for side in Side.all.filter(side => not piece.opens(side)) {
+        spare = cell.neighbor(side)
+        while layout.opens(spare, side.opposite()) { Tool.carve.tap(edit layout, spare) }
+      }
+
+      Tool.place(:bend).tap(edit layout, cell)
+      lay(edit layout, cell, piece)
+    }
+
+    expect voice.of(airway.trace(layout)) == level.call
+  }
 }
