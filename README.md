@@ -10,6 +10,16 @@ A puzzle that honks. Fit tubes inside a duck-billed dinosaur's crest, from throa
 
 It's written in Stet, whose pages are experimental. It has only been tried in Chromium.
 
+## Open questions
+
+The brief is silent on these.
+
+- **What should a loop do?** Here, two ways of the same length are one passage, a longer way round is a dead end as far as its middle, and each tip of a forked branch counts. A loop could muffle nothing instead.
+- **Should old strays be kept?** Only one is. Next erases it, and asks first unless its crest is untouched or its herd has just come. Keeping them would need a way back to them.
+- **Should Undo outlast a reload or a change of dinosaur?** It doesn't, so Start over is final after either.
+- **Should the player be told of a save that can't be read?** The game starts afresh without a word, or from an earlier version's save if there is one. Only a hand edit or another version of the page could cause that.
+- **Should the tray offer each shape of fork?** It has one Fork, which takes its shape from the neighbors that face it. Without a drag, getting the right one can mean laying the neighbors first.
+
 ## The rules
 
 - Every piece is one unit long. Two pieces join where both are open, and bone stops up any other opening. A fossil can be turned, but not removed.
@@ -17,8 +27,10 @@ It's written in Stet, whose pages are experimental. It has only been tried in Ch
 - The **passage** is the shortest way from throat to nostril. Its pitch is 1680 Hz ÷ its length.
 - Any other connected tube is a **dead end**, which is measured from the passage to its tip. It muffles each overtone, from ×2 to ×8, that's within a third of passage ÷ dead end, or of 3, 5, 7… times that.
 - The herd accepts any layout with its pitch and just its muffled overtones, whatever the route. Otherwise it stands further off for each fault: one for each unit that the length is out by, and two for each wrong overtone. Once a herd has been won, it stays marked as won.
+- Carving turns a fossil to fit, but never so as to block a passage that works. It can turn one out of a dead end that's made of fossils.
+- A drag counts when it's let go, or at a honk. Any other change to the crest meanwhile drops it. A change from another tab also clears Undo, if it's to the same crest.
 
-The brief doesn't say what loops do. Here, two ways of the same length are one passage, a longer way round is a dead end as far as its middle, and each tip of a forked branch counts. The model is a toy based on quarter-wave tubes, and the calls are invented.
+The model is a toy based on quarter-wave tubes, and the calls are invented.
 
 ## What's proved
 
@@ -29,7 +41,8 @@ These hold for every layout, for calls that return. Those about hertz, paces and
 - There's a voice just when the air reaches the nostril, and an overtone is muffled just when it's within a third of passage ÷ dead end, or of an odd multiple of that, for one of the dead ends.
 - A longer passage has a lower pitch in hertz, whatever its route and its dead ends.
 - The herd accepts a voice just when its length and muffled overtones are the call's.
-- The record of wins gains a herd just when it's given a voice that matches that herd's call. No other change to it adds a win, and keeping a crest's pieces or a wrong honk doesn't lose one.
+- The record of wins gains a herd just when it's given a voice that matches that herd's call. No other change to it adds a win, and none takes one from the eight dinosaurs. A new stray starts with no win and no saved pieces.
+- Keeping a crest records just its pieces, and changes no other crest's. Nothing else in the record changes the pieces of the eight dinosaurs. Writing the record to the browser and rebuilding a crest from it are only tested.
 - A voice that's better in one way and worse in none has fewer faults. Fewer faults put the herd fewer paces away, and give its answer more volume and less echo. Any voice brings it closer than a puff does, and only a match brings it all the way.
 - No piece is ever outside the crest, and no fossil in it is lost or reshaped.
 
@@ -37,13 +50,15 @@ The proofs stop at these values. None says what the page passes to the rules, wh
 
 ## What's only tested
 
-- Which sides of a piece are open, when two join, where a dead end ends, and that a length counts the pieces. The proofs take these as definitions. Tests compare them with layouts that were drawn by hand, and with a separate, plain model over random play.
+- Which sides of a piece are open, when two join, where a dead end ends, that a length counts the pieces, and that the overtones are ×2 to ×8. The proofs take these as definitions. Tests compare them with layouts that were drawn by hand, and with a separate, plain model over random play.
 - That the page shows and saves the herd's verdict on the honk that was made. Tests try a near miss of each kind, and after every event of a page test, two `tested claim`s check that the page accepts, and has the herd arrive, only for its call. Wins are read back from the browser's storage on trust.
 - That the herd is drawn closer for a better honk, and that the paces shown fall with each fault, from 50 down. Beyond 80 paces they have a decimal, since whole numbers would tie.
 - The samples. Tests measure their pitch at every length from 4 to 40, and every choice of muffled overtones at two lengths. They check which samples and volumes the page sends to its speaker, and that two right routes give the herd's own samples.
 - What the browser plays. test/listen.mjs plays one dinosaur in Chromium and records its Web Audio output. It checks the pitch, overtones, side and length of each call, that the herd gets louder, and that Mute is silent. It stops short of the sound card, and can't say whether a honk is pleasant.
-- That each of the eight dinosaurs can be won with the pointer, and that each of the first 150 strays has an answer. The search that invents a stray checks its call each time, and isn't proved to end.
-- Carving, undo, saving, the keys, the chart and the herd's advice.
+- That each of the eight dinosaurs can be won with the pointer, and by taps alone. That each of the first 150 strays has an answer, and is the same puzzle that it always was, since a save has only its number. The search that invents a stray checks its call each time, and isn't proved to end.
+- That work isn't lost. Tests press every button on a stray, and play in two tabs at once. test/crash.mjs kills Chromium three seconds after a win. If two tabs save within a few milliseconds of each other, one change can still be lost.
+- That carving doesn't block a passage, which is checked at each step of a drag. Tests tap every empty cell along an answer to each dinosaur, and drag at random.
+- The rest of carving, undo, the keys, the chart, the herd's advice, and that the page fits windows of any shape.
 
 ## The code
 
