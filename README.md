@@ -10,27 +10,43 @@ A puzzle that honks. Fit tubes inside a duck-billed dinosaur's crest, from throa
 
 It's written in Stet, whose pages are experimental. It has only been tried in Chromium.
 
-## Open questions
-
-The brief is silent on these.
-
-- **What should a loop do?** Here, two ways of the same length are one passage, a longer way round is a dead end as far as its middle, and each tip of a forked branch counts. A loop could muffle nothing instead.
-- **Should old strays be kept?** Only one is. Next erases it, and asks first unless its crest is untouched or its herd has just come. Keeping them would need a way back to them.
-- **Should Undo outlast a reload or a change of dinosaur?** It doesn't, so Start over is final after either.
-- **Should the player be told of a save that can't be read?** The game starts afresh without a word, or from an earlier version's save if there is one. Only a hand edit or another version of the page could cause that.
-- **Should the tray offer each shape of fork?** It has one Fork, which takes its shape from the neighbors that face it. Without a drag, getting the right one can mean laying the neighbors first.
-
 ## The rules
 
 - Every piece is one unit long. Two pieces join where both are open, and bone stops up any other opening. A fossil can be turned, but not removed.
 - Only pieces that are connected to the throat matter, and the same layout always gives the same honk. If the air can't reach the nostril, there's just a puff.
 - The **passage** is the shortest way from throat to nostril. Its pitch is 1680 Hz ÷ its length.
 - Any other connected tube is a **dead end**, which is measured from the passage to its tip. It muffles each overtone, from ×2 to ×8, that's within a third of passage ÷ dead end, or of 3, 5, 7… times that.
+- In a **loop**, two ways of the same length are one passage, and a longer way round is a dead end as far as its middle. Each tip of a forked branch counts.
 - The herd accepts any layout with its pitch and just its muffled overtones, whatever the route. Otherwise it stands further off for each fault: one for each unit that the length is out by, and two for each wrong overtone. Once a herd has been won, it stays marked as won.
 - Carving turns a fossil to fit, but never so as to block a passage that works. It can turn one out of a dead end that's made of fossils.
-- A drag counts when it's let go, or at a honk. Any other change to the crest meanwhile drops it. A change from another tab also clears Undo, if it's to the same crest.
+- A drag counts when it's let go, at a honk, or when a hint is asked for. Any other change to the crest meanwhile drops it. A change from another tab also clears Undo, if it's to the same crest.
+- Undo doesn't outlast a reload or a change of dinosaur, so Start over is final after either.
+- The tray has one Fork, which takes its shape from the neighbors that face it.
+- Only one stray is kept. Next erases it, and asks first unless its crest is untouched or its herd has just come.
+- If a save can't be read, the game starts afresh without a word, or from an earlier version's save if there is one.
 
 The model is a toy based on quarter-wave tubes, and the calls are invented.
+
+### Hints
+
+An **answer** is any layout that the herd would accept, and in which the air reaches no loop. **Hint**, or the I key, says the first of these that's true:
+
+1. The crest already matches, so honk.
+2. One change to one cell would make it match.
+3. Everything so far fits: some answer has every join that the throat's air now reaches.
+4. The route is good for N pieces. They're the longest run of joined cells from the throat with which some answer's passage begins, and they're marked. If the run is joined to the nostril too, it says instead that the passage can stay and the rest needs work.
+
+- Except in 1, **Show me a step** draws a change to one cell, and says it in words. It lays, replaces, turns or removes a piece, and only ever turns a fossil. In 2 it makes the crest match, in 3 it keeps all those joins, and in 4 it keeps that run joined.
+- **Do it** makes the change, as one step of Undo, and shows the next hint with its step. Any other change to the crest, from any tab, puts the hint away. So do Escape, a honk and a change of dinosaur.
+- The same layout always gets the same hint. It comes within a second on a desktop, for the eight dinosaurs and the first 200 strays.
+- A herd that's first won after a step was shown for it is **won with help**, and has a light bulb in place of a check mark. The sentence alone isn't help. Undo, Start over, a reload and another tab don't erase help, and steps shown after a win don't change its mark. Wins in earlier saves are unaided, and each new stray starts with no help.
+- At 390×664, 390×800 and 844×390, the whole crest, the herd, its advice or the hint, both pitch rows, Honk!, Hint and Undo are in view together.
+
+These must always hold:
+
+- From any layout, pressing Do it again and again reaches a match, in at most twice as many steps as the crest has cells.
+- A hint changes nothing in the crest until Do it is pressed, and only a honk moves the herd or wins it.
+- A win is marked unaided just when no step was shown for that herd before it.
 
 ## What's proved
 
