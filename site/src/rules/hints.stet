@@ -1,0 +1,66 @@
+// What a stuck player is told, and the step that they're offered.
+import ./crest { nostril, throat }
+import ./hex { Cell }
+import ./joins { Join }
+import ./layout { Layout }
+import ./solver { Solver }
+import ./steps { Step }
+import ./voice { Voice }
+
+// A route is its cells, from the throat on. A passage is one that's joined to the nostril too.
+pub type Finding =
+  | matches
+  | one_change
+  | all_fits
+  | good_route(List<Cell>)
+  | good_passage(List<Cell>)
+
+pub data Hint { finding: Finding, step: Step? = none }
+
+// Its steps lead to one answer while wrong tubes are cut off, and to one more once everything fits.
+// They change a cell at most once for each, which is why twice the crest's cells is enough.
+pub fn of(layout: Layout, call: Voice) -> Hint {
+  if steps.matches(layout, call) { return Hint { finding: :matches } }
+  if steps.to_match(layout, call) is some(step) { return Hint { finding: :one_change, step } }
+  solver = Solver(layout, call)
+  if solver.find(kept: joins.reached(layout)) is some(answer) {
+    return Hint { finding: :all_fits, step: steps.toward(layout, answer) }
+  }
+
+  route = longest_route(layout, solver, [], throat)
+  run = route.map(join => join.to()).filter(cell => cell != nostril)
+  Hint {
+    finding: if run.size < route.size { :good_passage(run) } else { :good_route(run) },
+    step: steps.toward(layout, answer_keeping_most(layout, solver, route)),
+  }
+}
+
+// The furthest that a good route goes on through the layout's joins, while it stays good.
+fn longest_route(layout: Layout, solver: Solver, route: List<Join>, end: Cell) -> List<Join> {
+  joins.at(layout, end)
+      .filter(join => solver.find(route: copy route + [join]) is not none)
+      .map(join => longest_route(layout, solver, copy route + [join], join.to()))
+      .max_by(longer => longer.size)
+    else route
+}
+
+// An answer that begins with the route, and keeps each of the player's other joins that it can,
+// from the route outward.
+fn answer_keeping_most(layout: Layout, solver: Solver, route: [Join]) -> Layout {
+  var answer = solver.find(route: route) else panic("every crest has an answer")
+  var kept = List<Join>(), cells = route.map(join => join.to()), done = 0
+  while cells.get(done) is some(cell) {
+    done += 1
+    for join in joins.at(layout, cell) {
+      if join.to() == throat or cells.has(join.to()) { continue }
+      if not join.is_in(answer) {
+        answer = solver.find(route: route, kept: copy kept + [join]) else continue
+      }
+
+      kept.push(join)
+      cells.push(join.to())
+    }
+  }
+
+  answer
+}
