@@ -9,7 +9,8 @@ import ./voice { Voice }
 
 pub data Placed is Json { cell: Cell, piece: Piece }
 
-pub data Work is Json { pieces: List<Placed> = [], is_won: Bool = false }
+// A herd `is_helped` if a step was shown for it before it was won.
+pub data Work is Json { pieces: List<Placed> = [], is_won: Bool = false, is_helped: Bool = false }
 
 // `work` goes by each dinosaur's name. It's private, so the page can't award a win by itself.
 pub type Progress {
@@ -29,7 +30,19 @@ pub type Progress {
       if (old self).is_won(level.name) { @is_won(level.name) }
     }
   }
-  // Opening a dinosaur or honking changes nobody's pieces.
+  // Only a step gives help, and only a new stray takes any away.
+  claim every method except [show_step, replace_stray] {
+    every name: Text { @is_helped(name) == (old self).is_helped(name) }
+  }
+  // A win's mark never changes for as long as the win is kept.
+  claim every method {
+    every name: Text {
+      if (old self).is_won(name) and @is_won(name) {
+        @is_helped(name) == (old self).is_helped(name)
+      }
+    }
+  }
+  // Opening a dinosaur, honking or showing a step changes nobody's pieces.
   claim every method except [keep, replace_stray] {
     every name: Text { @pieces(name) == (old self).pieces(name) }
   }
@@ -39,7 +52,7 @@ pub Progress is Json
 fn Progress.pieces(self, name: Str) -> List<Placed> { @work.get(name)?.pieces else [] }
 
 pub fn Progress.new() -> Progress {
-  claim every name: Text { not result.is_won(name) }
+  claim every name: Text { not result.is_won(name) and not result.is_helped(name) }
 
   Progress {}
 }
@@ -47,6 +60,18 @@ pub fn Progress.new() -> Progress {
 pub fn Progress.open(edit self, index: Int) { @last_open = index }
 
 pub fn Progress.is_won(self, name: Str) -> Bool { @work.get(name)?.is_won else false }
+
+pub fn Progress.is_helped(self, name: Str) -> Bool { @work.get(name)?.is_helped else false }
+
+// A step is help unless its herd has already been won.
+pub fn Progress.show_step(edit self, level: Level) {
+  claim every name: Text { @is_won(name) == (old self).is_won(name) }
+  claim every name: Text {
+    @is_helped(name) == ((old self).is_helped(name) or (name == level.name and not @is_won(name)))
+  }
+
+  if not @is_won(level.name) { @work.get_or_insert(level.name, Work {}).is_helped = true }
+}
 
 // A herd is won by a honk that matches its call, and a later wrong one doesn't lose it.
 pub fn Progress.hear(edit self, level: Level, honk: Voice?) {
@@ -75,6 +100,7 @@ pub fn Progress.replace_stray(edit self, number: u32) {
   }
 
   claim every level in levels.all { @pieces(level.name) == (old self).pieces(level.name) }
+  claim every level in levels.all { @is_helped(level.name) == (old self).is_helped(level.name) }
 
   if number != @stray_number { return }
   @work.retain((name, _) => is_real(name))

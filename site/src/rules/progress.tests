@@ -13,3 +13,40 @@ test "a late save from another tab doesn't pass a win to the next stray with tha
 test "no stray has a real dinosaur's name, which would keep its work for ever" {
   expect not is_real(strays.level(u32(each(0..35))).name)
 }
+
+type Herd = hatchling | velafrons | stray
+type Event = step(Herd) | right_honk(Herd) | puff(Herd) | start_over(Herd) | next_stray | reload
+
+test "a win is unaided just when no step came before it" (events: List<Event>) {
+  set_time_limit(2m)
+  var progress = Progress(), story = List<Event>()
+  var herds: List<Level> = [levels.all[0], levels.all[1], strays.level(1)]
+  for event in events {
+    story.push(event)
+    match event {
+      :step(who) => progress.show_step(herds[Int(who)])
+      :right_honk(who) => progress.hear(herds[Int(who)], herds[Int(who)].call)
+      :puff(who) => progress.hear(herds[Int(who)], none)
+      :start_over(who) => progress.keep(herds[Int(who)], Layout(herds[Int(who)].crest))
+      :reload => progress = json.decode<Progress>(json.encode(progress))
+      :next_stray => {
+        progress.replace_stray(progress.stray_number)
+        herds[2] = strays.level(progress.stray_number)
+        story.retain(it => it is not :step(:stray) | :right_honk(:stray))
+      }
+    }
+
+    for who in Herd.all {
+      name = herds[Int(who)].name
+      expect progress.is_won(name) == story.has(:right_honk(who))
+      win = story.find(:right_honk(who)) else continue
+      expect progress.is_helped(name) == story[..win].has(:step(who))
+    }
+  }
+}
+
+test "a win in an earlier version's save is unaided, and stays so" {
+  var progress = json.decode<Progress>(`{"work":{"Hatchling":{"is_won":true}}}`)
+  progress.show_step(levels.all[0])
+  expect progress.is_won("Hatchling") and not progress.is_helped("Hatchling")
+}
