@@ -93,7 +93,8 @@ h1 { margin: 0 auto 0 0; font-size: 1.5rem; }
   padding: 0.75rem max(1.25rem, 50vw - 46rem);
 }
 
-.calls { grid-area: calls; display: grid; justify-content: center; gap: 0.7rem; }
+.calls { grid-area: calls; display: grid; justify-content: center; gap: 0.7rem 0; }
+.calls .honk { grid-column: span 2; }
 
 .honk {
   height: auto;
@@ -118,7 +119,7 @@ h1 { margin: 0 auto 0 0; font-size: 1.5rem; }
 /* A middling window puts the Honk button under the tools. */
 @media (width < 68rem) {
   .console { grid-template: "tray chart" "calls chart" / minmax(0, 1fr) minmax(0, 1fr); gap: 0.5rem 1.5rem; }
-  .calls { grid-auto-flow: column; align-items: center; }
+  .calls { grid-auto-flow: column; align-items: center; gap: 0.4rem; }
   .honk { padding: 0.5rem 2.2rem; font-size: 1.6rem; }
   .story h2 { font-size: 1.5rem; }
   .story > p { font-size: 0.9rem; }
@@ -151,7 +152,7 @@ h1 { margin: 0 auto 0 0; font-size: 1.5rem; }
 @media (width < 44rem) {
   .console { display: flex; flex-direction: column; align-items: stretch; padding: 0.6rem 0.75rem 0; }
   .console > .chart { order: -1; }
-  .calls { position: sticky; bottom: 0; padding: 0.4rem 0 0.7rem; background: var(--night); }
+  .calls { position: sticky; bottom: 0; display: flex; flex-wrap: wrap; padding: 0.4rem 0 0.7rem; background: var(--night); }
 }
 
 @media (width > 100rem) and (height > 56rem) {

@@ -75,5 +75,8 @@ view CallButtons() {
       "Honk!"
     </button>
     <button class="ghost" on.click={game.listen()}><Icon name={icons.ear}/>"Hear the herd"</button>
+    <button class="ghost ask" on.click={game.ask_for_hint()}>
+      <Icon name={icons.lightbulb}/>"Hint"
+    </button>
   </div>
 }

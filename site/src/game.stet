@@ -8,6 +8,7 @@ import ./rules/airway { trace }
 import ./rules/gesture { Gesture }
 import ./rules/herd
 import ./rules/hex { Cell }
+import ./rules/hints { Hint }
 import ./rules/layout { Layout }
 import ./rules/levels { Level }
 import ./rules/progress { Progress }
@@ -62,6 +63,9 @@ pub live honk = voice.of(@airway)
 // The crest as this tab last knew it, which is what its gesture and its history follow from.
 var known = @kept
 
+// The hint that's on show, which is always for the crest as it was last kept.
+pub var hint: Hint? = none
+
 pub live heard = if @last_attempt is some(attempt) and attempt.level == @level {
   Heard.honk(attempt.honk)
 } else {
@@ -110,6 +114,7 @@ fn enter(index: Int) {
   @history.clear()
   @last_attempt = none
   @gesture = none
+  put_hint_away()
   @saved.change(it => it.open(index))
   @known = @kept
   listen()
@@ -127,11 +132,20 @@ pub fn listen() { calls.herd_calls(@level.call, @paces) }
 pub fn sound_honk() {
   // A drag that's under way is kept, since the herd is about to judge what it has carved.
   end_gesture()
+  put_hint_away()
   attempt = Attempt { level: @level, honk: @honk }
   @last_attempt = attempt
   @saved.change(it => it.hear(attempt.level, attempt.honk))
   calls.exchange(@honk, @level.call)
 }
+
+pub fn ask_for_hint() {
+  // As at a honk, a drag that's under way is kept.
+  end_gesture()
+  if @hint is none { @hint = hints.of(@kept, @level.call) }
+}
+
+pub fn put_hint_away() { @hint = none }
 
 pub fn choose_tool(chosen: Tool) { @tool = chosen }
 
@@ -179,6 +193,7 @@ fn change_to(changed: Layout) {
 
 fn keep(changed: Layout) {
   @gesture = none
+  if changed != @kept { put_hint_away() }
   before = @honk
   current = @level
   @saved.change(it => it.keep(current, changed))
@@ -193,4 +208,5 @@ fn follow_other_tab() {
   @known = @kept
   @gesture = none
   @history.clear()
+  put_hint_away()
 }

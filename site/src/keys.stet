@@ -3,11 +3,12 @@ import widgets/shortcuts { Command }
 import ./calls
 import ./game
 
-pub type Action = honk | listen | next_tool | undo | redo | mute
+pub type Action = honk | listen | hint | next_tool | undo | redo | mute
 
 pub const commands: List<Command<Action>> = [
   Command { id: Action.honk, label: "Honk", keys: "h" },
   Command { id: Action.listen, label: "Hear the herd", keys: "l" },
+  Command { id: Action.hint, label: "Hint", keys: "i" },
   Command { id: Action.next_tool, label: "Next tool", keys: "t" },
   Command { id: Action.undo, label: "Undo", keys: "mod+z" },
   Command { id: Action.redo, label: "Redo", keys: "mod+shift+z" },
@@ -17,7 +18,11 @@ pub const commands: List<Command<Action>> = [
 var listener = shortcuts.Listener()
 
 pub fn press(event: KeyEvent) {
-  if event.key == "Escape" { game.cancel_gesture() }
+  if event.key == "Escape" {
+    game.cancel_gesture()
+    game.put_hint_away()
+  }
+
   chosen = @listener.press(event, commands) else return
   match chosen {
     :undo => game.undo_change()
@@ -26,6 +31,7 @@ pub fn press(event: KeyEvent) {
     _ if event.repeat => {}
     :honk => game.sound_honk()
     :listen => game.listen()
+    :hint => game.ask_for_hint()
     :next_tool => game.choose_tool(game.tool.next())
     :mute => calls.toggle_mute()
   }

@@ -15,6 +15,11 @@ pub type Finding =
   | good_route(List<Cell>)
   | good_passage(List<Cell>)
 
+// The cells that are marked in the crest.
+pub fn Finding.run(self) -> List<Cell> {
+  if self is :good_route(run) | :good_passage(run) { run } else { [] }
+}
+
 pub data Hint { finding: Finding, step: Step? = none }
 
 // Its steps lead to one answer while wrong tubes are cut off, and to one more once everything fits.

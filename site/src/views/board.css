@@ -5,6 +5,10 @@
 .cell { --socket: #e9d5ae; cursor: pointer; }
 .fossil { --socket: #a39ba6; }
 
+.good:not(.fossil) { --socket: #bfe6a0; }
+.good.fossil { --socket: #86ab86; }
+.mark { fill: none; stroke: #1d6b35; stroke-width: 4; stroke-linejoin: round; }
+
 .cell:focus { outline: none; }
 .cell:focus-visible .socket { stroke: #2447d8; }
 

@@ -40,19 +40,23 @@ pub view Board() {
 }
 
 view Socket(cell: Cell) {
+  live is_good = game.hint is some(hint) and hint.finding.run().has(cell)
+
   <g
     id="cell_{cell.x}_{cell.y}"
     class="cell"
     role="button"
-    aria-label="{position(cell)}: {contents(cell)}"
+    aria-label="{position(cell)}: {contents(cell)}{if @is_good { ", marked as good" } else { "" }}"
     tabindex={if cursor.cell == cell { 0 } else { -1 }}
     on.focus={cursor.follow_focus(cell)}
     on.keydown={cursor.press(event)}
     style.--steps="{game.airway.from_throat.get(cell) else 0}"
     class.fossil={game.layout.is_fossil(cell)}
+    class.good={@is_good}
     transform="translate({geometry.center(cell).text()})"
   >
     <path class="socket" d={hexagon}/>
+    if @is_good { <path class="mark" d={hexagon}/> }
     if game.layout.pieces.get(cell) is some(piece) {
       // The key makes each turn play its animation afresh.
       <g key={piece.facing.name} class="piece" class.turned={game.last_tapped == cell}>
@@ -63,7 +67,7 @@ view Socket(cell: Cell) {
 }
 
 // Rows are counted from the bottom, and cells from the left.
-fn position(cell: Cell) -> Text {
+pub fn position(cell: Cell) -> Text {
   place = game.level.crest.hollow.keys().count(other => other.y == cell.y and other.x <= cell.x)
   "Row {1 - cell.y}, cell {place}"
 }

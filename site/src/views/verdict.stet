@@ -1,12 +1,19 @@
-// Says what the herd made of the last honk, and what to try next.
+// Says what the herd made of the last honk, and what to try next. A hint takes its place.
 import icons { Icon }
 import ../game
 import ../rules/herd
 import ../rules/voice { Voice }
+import ./hint_words
 
 pub view Verdict() {
   <div class="verdict" class.accepted={game.is_accepted}>
-    <p role="status"><strong>{headline()}</strong>" "{advice()}</p>
+    <p role="status">
+      if game.hint is some(hint) {
+        <strong>{hint_words.sentence(hint.finding)}</strong>
+      } else {
+        <strong>{headline()}</strong>" "{advice()}
+      }
+    </p>
     if game.is_accepted or game.is_stray {
       <button aria-label="Next dinosaur" on.click={game.open_next_level()}>
         "Next"<Icon name={icons.arrow_right}/>
