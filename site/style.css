@@ -68,6 +68,8 @@ h1 { margin: 0 auto 0 0; font-size: 1.5rem; }
   stroke-width: 4;
 }
 
+.won.helped { border-radius: 4px; background: var(--cream); stroke-width: 3; }
+
 .stage {
   display: grid;
   grid-template: "portrait story" auto "portrait valley" minmax(9.5rem, 1fr) / minmax(0, 3fr) minmax(0, 2fr);

@@ -75,8 +75,14 @@ view CallButtons() {
       "Honk!"
     </button>
     <button class="ghost" on.click={game.listen()}><Icon name={icons.ear}/>"Hear the herd"</button>
-    <button class="ghost ask" on.click={game.ask_for_hint()}>
+    <button class="ghost ask" on.click={ask_for_hint()}>
       <Icon name={icons.lightbulb}/>"Hint"
     </button>
   </div>
+}
+
+// The focus goes along, since the hint's own buttons are many tab stops away.
+fn ask_for_hint() {
+  game.ask_for_hint()
+  Window.focus("verdict")
 }

@@ -12,6 +12,7 @@ import ./rules/hints { Hint }
 import ./rules/layout { Layout }
 import ./rules/levels { Level }
 import ./rules/progress { Progress }
+import ./rules/steps { Step }
 import ./rules/strays
 import ./rules/tools { Tool }
 import ./rules/voice { Voice }
@@ -55,7 +56,7 @@ pub live roster = levels.all + [strays.level(@stray_number)]
 pub live level = @roster[@level_index]
 pub live is_stray = @level_index == stray_index
 pub live has_won_all = levels.all.all(dinosaur => is_won(dinosaur))
-live kept = @saved.value.layout(@level)
+pub live kept = @saved.value.layout(@level)
 pub live layout = @gesture?.preview() else @kept
 pub live airway = trace(@layout)
 pub live honk = voice.of(@airway)
@@ -65,6 +66,9 @@ var known = @kept
 
 // The hint that's on show, which is always for the crest as it was last kept.
 pub var hint: Hint? = none
+
+// Its step, once that has been asked for.
+pub var step: Step? = none
 
 pub live heard = if @last_attempt is some(attempt) and attempt.level == @level {
   Heard.honk(attempt.honk)
@@ -83,6 +87,9 @@ pub live paces = if @heard is :honk(last) {
 // The page's verdict is the herd's, and the herd arrives just when it accepts.
 tested claim @is_accepted == (@heard == :honk(@level.call))
 tested claim @is_accepted == (@paces == 0.0)
+
+// No step is on show that hasn't been counted as help, unless its herd was won before.
+tested claim if @step is not none { is_helped(@level) or is_won(@level) }
 
 pub fn open_level(index: Int) {
   if index != @level_index { enter(index) }
@@ -122,6 +129,8 @@ fn enter(index: Int) {
 
 pub fn is_won(dinosaur: Level) -> Bool { @saved.value.is_won(dinosaur.name) }
 
+pub fn is_helped(dinosaur: Level) -> Bool { @saved.value.is_helped(dinosaur.name) }
+
 // Which colors a dinosaur has. Strays borrow the real ones' in turn.
 pub fn coat(index: Int) -> Int {
   if index == stray_index { Int(@stray_number) % stray_index } else { index }
@@ -145,7 +154,24 @@ pub fn ask_for_hint() {
   if @hint is none { @hint = hints.of(@kept, @level.call) }
 }
 
-pub fn put_hint_away() { @hint = none }
+pub fn show_step() {
+  ask_for_hint()
+  @step = @hint?.step else return
+  current = @level
+  @saved.change(it => it.show_step(current))
+}
+
+pub fn do_step() {
+  shown = @step else return
+  @last_tapped = none
+  change_to(shown.applied_to(@kept))
+  show_step()
+}
+
+pub fn put_hint_away() {
+  @hint = none
+  @step = none
+}
 
 pub fn choose_tool(chosen: Tool) { @tool = chosen }
 

@@ -35,3 +35,19 @@ pub fn solve(tab: BrowserTab, name: Str, answer: Int = 0) {
 
 // How many of the crest's pieces are drawn as "passage", "branch", "blocked" or "loose".
 pub fn tubes(tab: BrowserTab, role: Str) -> Int { tab.count(css(".cell .trunk.{role}")) }
+
+pub fn show_step(tab: BrowserTab) {
+  tab.click("Hint")
+  tab.click("Show me a step")
+}
+
+// Presses Do it until there's no step left, and gives how many there were.
+pub fn follow_steps(tab: BrowserTab) -> Int {
+  var count = 0
+  while tab.is_visible("Do it") {
+    tab.click("Do it")
+    count += 1
+  }
+
+  count
+}

@@ -12,6 +12,11 @@
 .cell:focus { outline: none; }
 .cell:focus-visible .socket { stroke: #2447d8; }
 
+.step { pointer-events: none; --loose: #8fb0ff; --wall: #2447d8; }
+.veil { scale: 0.88; fill: #fffa; stroke: #2447d8; stroke-width: 4; stroke-dasharray: 7 5; stroke-linejoin: round; }
+.faint, .cross { opacity: 0.6; }
+.cross { stroke: #2447d8; stroke-width: 7; stroke-linecap: round; }
+
 .piece { pointer-events: none; }
 .turned { animation: turn 0.16s ease-out; }
 

@@ -3,11 +3,13 @@ import ../calls
 import ../game
 import ../rules/crest { nostril, throat }
 import ../rules/hex { Cell }
+import ../rules/piece { Piece }
+import ../rules/steps { Step }
 import ./cursor
 import ./geometry
 import ./head { Head, Neck, SoundWaves }
 import ./pointer
-import ./tube { PlacedTube }
+import ./tube { PlacedTube, Tube }
 
 const hexagon = "M 0 -30 L 26 -15 V 15 L 0 30 L -26 15 V -15 Z"
 const windpipe = "M -15 26 L -30 52 C -56 100 -44 160 -66 240 L -130 520"
@@ -35,6 +37,7 @@ pub view Board() {
     <path class="bone" d={geometry.outline_path(game.level.crest)}/>
     for cell in game.level.crest.hollow key (cell.x, cell.y) { <Socket cell={cell}/> }
     <Ducts/>
+    if game.step is some(step) { <Ghost step={step}/> }
     if @is_blowing and game.honk is not none { <SoundWaves key={calls.honk_count}/> }
   </svg>
 }
@@ -75,9 +78,22 @@ pub fn position(cell: Cell) -> Text {
 fn contents(cell: Cell) -> Text {
   piece = game.layout.pieces.get(cell) else return "empty"
   fossil = if game.layout.is_fossil(cell) { " fossil" } else { "" }
-  sides = piece.open_sides().map(side => side.label).join(" and ")
   count = if game.airway.count_at(cell) is some(steps) { " {steps}" } else { "" }
-  "{piece.shape.kind.label}{fossil}, open {sides}, {game.airway.role(cell).name}{count}"
+  "{piece.shape.kind.label}{fossil}, open {open_sides(piece)}, {game.airway.role(cell).name}{count}"
+}
+
+pub fn open_sides(piece: Piece) -> Text { piece.open_sides().map(side => side.label).join(" and ") }
+
+// What a step would leave in its cell, drawn faintly over what's there now.
+view Ghost(step: Step) {
+  <g class="step" aria-hidden="true" transform="translate({geometry.center(step.cell).text()})">
+    <path class="veil" d={hexagon}/>
+    if step.piece is some(piece) {
+      <g class="faint"><Tube sides={piece.open_sides()} role={:loose} arm_role={:loose}/></g>
+    } else {
+      <path class="cross" d="M -11 -11 L 11 11 M 11 -11 L -11 11"/>
+    }
+  </g>
 }
 
 // The ways in and out, which are part of the head and don't count toward the length.

@@ -1,6 +1,8 @@
 // Puts a hint into words.
 import ../rules/hints { Finding }
-import ./board { position }
+import ../rules/layout { Layout }
+import ../rules/steps { Step }
+import ./board { open_sides, position }
 
 pub fn sentence(finding: Finding) -> Text {
   match finding {
@@ -12,5 +14,20 @@ pub fn sentence(finding: Finding) -> Text {
       end = position(run[run.size - 1]).lower_ascii()
       "The route is good for {run.size.with_noun("piece", "pieces")}, ending at {end}."
     }
+  }
+}
+
+pub fn instruction(step: Step, layout: Layout) -> Text {
+  "{position(step.cell)}: {change(step, layout)}."
+}
+
+fn change(step: Step, layout: Layout) -> Text {
+  piece = step.piece else return "remove the piece"
+  (name, sides) = (piece.shape.kind.label.lower_ascii(), open_sides(piece))
+  match layout.pieces.get(step.cell)?.shape {
+    none => "lay a {name}, open {sides}"
+    _ if layout.is_fossil(step.cell) => "turn the fossil to open {sides}"
+    some(shape) if shape == piece.shape => "turn the {name} to open {sides}"
+    some(_) => "swap in a {name}, open {sides}"
   }
 }

@@ -27,7 +27,11 @@ view Badge(level: Level, coat: Int) {
     </svg>
   </span>
   <span class="sr-only">{level.name}</span>
-  if game.is_won(level) {
+  if game.is_won(level) and game.is_helped(level) {
+    <span class="won helped">
+      <Icon name={icons.lightbulb}/><span class="sr-only">"(reunited with help)"</span>
+    </span>
+  } else if game.is_won(level) {
     <span class="won"><Icon name={icons.check}/><span class="sr-only">"(reunited)"</span></span>
   }
 }

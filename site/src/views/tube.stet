@@ -5,7 +5,7 @@ import ../rules/layout { Layout }
 import ./geometry { Point }
 
 // The first two of `sides` are the trunk, and a fork's third is its arm.
-view Tube(sides: [Side], role: Role, arm_role: Role, number: Int? = none) {
+pub view Tube(sides: [Side], role: Role, arm_role: Role, number: Int? = none) {
   live middle = if sides is [from, to, ..] { geometry.through_middle(from, to) } else { Point {} }
   live trunk = match sides {
     [from, to, ..] => geometry.through_path(from, to)

@@ -18,8 +18,18 @@ strong { display: block; }
 button { flex: none; border: 0; background: var(--night); color: var(--cream); }
 button:hover { background: #43345a; }
 
+/* Each button keeps its own corner, so that pressing one again and again never lands on another. */
+.hinting { display: grid; grid-template: 1fr auto / minmax(0, 1fr) auto; gap: 0.25rem 0; min-height: 5.75rem; }
+.hinting p { grid-area: 1 / 1 / 3; }
+.hinting:has(.show) p { grid-row-end: 2; }
+.show { grid-area: 2 / 1; justify-self: start; }
+.do { grid-area: 1 / 2; align-self: start; margin-left: 0.5rem; }
+.hinting .next { grid-area: 2 / 2; margin-left: 0.5rem; }
+.show, .do { background: #b9ccff; color: var(--ink); }
+.show:hover, .do:hover { background: #d5e0ff; }
+
 /* Here the crest is below this box, and mustn't move under a finger when the words change. */
 @media (width < 44rem), (orientation: portrait) {
-  .verdict { height: 3.9rem; margin-top: 0.4rem; padding-block: 0; }
+  .verdict { height: 5.75rem; margin-top: 0.4rem; padding: 0.3rem 0.6rem; }
   p { font-size: 0.85rem; line-height: 1.25; }
 }

@@ -6,16 +6,37 @@ import ../rules/voice { Voice }
 import ./hint_words
 
 pub view Verdict() {
-  <div class="verdict" class.accepted={game.is_accepted}>
+  <div
+    id="verdict"
+    class="verdict"
+    class.accepted={game.is_accepted}
+    class.hinting={game.hint is not none}
+    tabindex="-1"
+  >
     <p role="status">
       if game.hint is some(hint) {
         <strong>{hint_words.sentence(hint.finding)}</strong>
+        if game.step is some(step) { " {hint_words.instruction(step, game.kept)}" }
       } else {
         <strong>{headline()}</strong>" "{advice()}
       }
     </p>
+    // These are two buttons in two places, and a held key doesn't repeat, so that asking for a step
+    // can't also take it.
+    if game.step is not none {
+      <button
+        class="do"
+        autofocus
+        on.keydown.enter={if event.repeat { event.prevent_default() }}
+        on.click={game.do_step()}
+      >
+        "Do it"
+      </button>
+    } else if game.hint?.step is not none {
+      <button class="show" on.click={game.show_step()}>"Show me a step"</button>
+    }
     if game.is_accepted or game.is_stray {
-      <button aria-label="Next dinosaur" on.click={game.open_next_level()}>
+      <button class="next" aria-label="Next dinosaur" on.click={game.open_next_level()}>
         "Next"<Icon name={icons.arrow_right}/>
       </button>
     }

@@ -1,0 +1,196 @@
+// Showing and taking a hint's steps on the page, and how that marks a win.
+import test_tabs { BrowserTab, css, open_tab, role }
+import ./player { begin_drag, drag, follow_steps, show_step, tubes }
+import ./rules/levels
+
+with test_tabs
+
+const velafrons_answer = "e e nw e ne se sw"
+
+fn says(tab: BrowserTab) -> Text { tab.texts(css(".verdict [role=status]")).join("") }
+
+fn open_dinosaur(name: Str) -> BrowserTab {
+  tab = open_tab("/")
+  tab.click(name)
+  tab
+}
+
+// What each of its cells says that it holds, without the part that it plays in the airway.
+fn velafrons_cells(tab: BrowserTab) -> List<Text> {
+  levels.all[1].crest.hollow.keys().map(cell => {
+    name = tab.name_of(css("#cell_{cell.x}_{cell.y}")).replace(", marked as good", "")
+    if name.ends_with("empty") { name } else { "{name.cut_last(',').0}" }
+  })
+}
+
+fn win_velafrons(tab: BrowserTab) {
+  drag(tab, 0, 0, velafrons_answer)
+  tab.click("Honk!")
+  expect says(tab).starts_with("The herd knows you!")
+}
+
+test "the hatchling's steps turn its fossils, and it takes a honk to win it with help" {
+  set_time_limit(2m)
+  tab = open_tab("/")
+  show_step(tab)
+  expect says(tab)
+    == "Everything so far fits. Keep going! Row 1, cell 1: turn the fossil to open lower left and upper right."
+  while tab.is_visible("Do it") {
+    expect says(tab).contains("turn the fossil")
+    tab.click("Do it")
+    expect tab.count(css(".cell .trunk")) == 5
+  }
+
+  expect says(tab) == "Your crest already matches, so honk!"
+    and tab.count(css(".verdict button, .step")) == 0
+  expect tab.name_of(css(".valley")) == "The herd, 100 paces away" and tab.count(css(".won")) == 0
+  tab.click("Honk!")
+  expect tab.is_visible("Hatchling (reunited with help)")
+}
+
+test "a step changes nothing until Do it, which is one step of Undo" {
+  set_time_limit(2m)
+  tab = open_dinosaur("Velafrons")
+  drag(tab, 0, 0, "e e e")
+  before = velafrons_cells(tab)
+  show_step(tab)
+  expect says(tab).ends_with("Row 1, cell 3: swap in a hairpin, open left and upper left.")
+  expect tab.attribute(css(".step"), "transform") == "translate(120.0 0.0)"
+  expect tab.attribute(css(".step .trunk"), "d") == "M -30.6 0.0 C -3.0 0.0 -1.5 -2.6 -15.3 -26.5"
+  expect velafrons_cells(tab) == before and tab.is_disabled("Redo")
+
+  tab.click("Do it")
+  expect velafrons_cells(tab).filter(cell => not before.has(cell))
+    == ["Row 1, cell 3: Hairpin, open left and upper left"]
+  expect says(tab).starts_with("Everything so far fits. Keep going! Row 2, cell 2: lay a ")
+  tab.click("Undo")
+  expect velafrons_cells(tab) == before and tab.count(css(".step, .verdict button")) == 0
+  expect says(tab).starts_with("The herd is 100 paces away.")
+  tab.click("Undo")
+  expect tab.count(css(".cell .trunk")) == 0 and tab.is_disabled("Undo")
+}
+
+test "one Do it shortens a dead end that's a piece too long" {
+  set_time_limit(2m)
+  tab = open_dinosaur("Hypacrosaurus")
+  drag(tab, 0, 0, "e e nw e se")
+  drag(tab, 0, 0, "nw e ne")
+  show_step(tab)
+  expect says(tab) == "So close! One change would do it. Row 3, cell 1: remove the piece."
+  expect tab.count(css(".step .cross")) == 1
+  tab.click("Do it")
+  expect tubes(tab, "passage") == 6 and tab.texts(css(".sums")) == ["Dead ends: 6 ÷ 2 = 3"]
+}
+
+test "a piece that only needs turning is turned" {
+  set_time_limit(2m)
+  tab = open_dinosaur("Velafrons")
+  drag(tab, 0, 0, velafrons_answer)
+  tab.click(css("#cell_2_0"))
+  show_step(tab)
+  expect says(tab).ends_with("Row 1, cell 2: turn the straight to open right and left.")
+}
+
+test "steps finish what the player has begun on the larger crests" {
+  set_time_limit(3m)
+  tab = open_dinosaur("Corythosaurus")
+  drag(tab, 0, 0, "e e nw w ne ne e sw se e sw")
+  drag(tab, 0, 0, "w nw")
+  show_step(tab)
+  expect says(tab).starts_with("Everything so far fits.")
+  expect follow_steps(tab) <= 46 and tubes(tab, "passage") == 12
+  expect tab.name_of(css("#cell_-3_-1")).ends_with("branch 2")
+
+  tab.click("Parasaurolophus")
+  drag(tab, 0, 0, "e nw w nw w w nw w nw e e se e e se e se e se")
+  show_step(tab)
+  expect follow_steps(tab) <= 56 and tab.count(css(".honk.ready")) == 1
+}
+
+test "a double click on Show me a step doesn't take the step" {
+  set_time_limit(2m)
+  tab = open_dinosaur("Cornusaurus")
+  tab.resize(each(390, 1280), 800)
+  tab.click("Hint")
+  tab.double_click("Show me a step")
+  expect tab.is_visible("Do it") and tab.is_disabled("Undo")
+}
+
+test "steps can be taken with the keyboard, though not by holding Enter down" {
+  set_time_limit(2m)
+  tab = open_dinosaur("Velafrons")
+  tab.press_in("Hint", "enter")
+  tab.press("tab")
+  tab.key_down("enter")
+  tab.key_repeat("enter")
+  tab.key_up("enter")
+  expect tab.is_focused("Do it") and tab.is_disabled("Undo")
+  for _ in 0..20 { tab.press("enter") }
+  expect tubes(tab, "passage") == 8 and tab.is_focused(css(".verdict"))
+}
+
+test "Do it in the middle of a drag drops the drag" {
+  set_time_limit(2m)
+  tab = open_dinosaur("Velafrons")
+  show_step(tab)
+  begin_drag(tab, 4, -2, "e")
+  tab.press_in("Do it", "enter")
+  tab.pointer_up()
+  expect tab.count(css(".cell .trunk")) == 1 and tab.is_visible("Do it")
+}
+
+test "a sentence isn't help, and nor is a step that's shown after the win" {
+  set_time_limit(2m)
+  tab = open_dinosaur("Velafrons")
+  tab.click("Hint")
+  win_velafrons(tab)
+  expect tab.is_visible(role(:tab, "Velafrons (reunited)"))
+  tab.click("Start over")
+  show_step(tab)
+  tab.reload()
+  win_velafrons(tab)
+  expect tab.is_visible(role(:tab, "Velafrons (reunited)")) and tab.count(css(".helped")) == 0
+}
+
+test "Undo, Start over, a reload and another tab don't erase help, which is for one herd" {
+  set_time_limit(2m)
+  tab = open_dinosaur("Velafrons")
+  other = open_tab("/")
+  show_step(tab)
+  tab.click("Do it")
+  tab.click("Undo")
+  drag(other, 0, 0, "e")
+  tab.click("Start over")
+  tab.reload()
+  expect tab.count(css(".won")) == 0
+  win_velafrons(each(tab, other))
+  expect tab.is_visible(role(:tab, "Velafrons (reunited with help)"))
+
+  tab.click("Hatchling")
+  drag(tab, -1, 1, "ne ne e e se")
+  tab.click("Honk!")
+  expect tab.is_visible(role(:tab, "Hatchling (reunited)"))
+  expect tab.attribute(css(".won.helped path:first-child"), "d")
+    != tab.attribute(css(".won:not(.helped) path"), "d")
+}
+
+test "a win from an earlier version is unaided" {
+  tab = open_tab("/")
+  tab.store(each(:local, :unsent), "progress", `{"work":{"Hatchling":{"is_won":true}}}`)
+  tab.reload()
+  show_step(tab)
+  expect tab.is_visible(role(:tab, "Hatchling (reunited)"))
+}
+
+test "the next stray has no hint and no help, whichever tab calls it up" {
+  set_time_limit(2m)
+  tab = open_dinosaur("Cornusaurus")
+  show_step(tab)
+  (if each(true, false) { tab } else { open_tab("/") }).click("Next dinosaur")
+  expect says(tab) == "The herd is 100 paces away. Honk to call it closer."
+    and tab.count(css(".step")) == 0
+  drag(tab, 0, 0, "nw nw e e sw se ne se e")
+  drag(tab, 0, -2, "ne e se se e")
+  tab.click("Honk!")
+  expect tab.is_visible(role(:tab, "Bombotitan (reunited)"))
+}
