@@ -83,6 +83,10 @@ h1 { margin: 0 auto 0 0; font-size: 1.5rem; }
 .story h2 { margin: 0 0 0.25rem; font: italic 700 2rem var(--font-heading); }
 .story > p { max-width: 30rem; margin: 0; font-size: 1rem; line-height: 1.45; }
 
+.afterword { display: none; }
+.afterword h2 { margin: 0.5rem 0 0.25rem; font: italic 700 1.25rem var(--font-heading); }
+.afterword p { margin: 0; font-size: 0.9rem; }
+
 .distance { grid-area: valley; position: relative; }
 .portrait { grid-area: portrait; position: relative; }
 .portrait > svg { position: absolute; inset: 0; width: 100%; height: 100%; }
@@ -121,7 +125,7 @@ h1 { margin: 0 auto 0 0; font-size: 1.5rem; }
 /* A middling window puts the Honk button under the tools. */
 @media (width < 68rem) {
   .console { grid-template: "tray chart" "calls chart" / minmax(0, 1fr) minmax(0, 1fr); gap: 0.5rem 1.5rem; }
-  .calls { grid-auto-flow: column; align-items: center; gap: 0.4rem; }
+  .calls { display: flex; flex-wrap: wrap; align-items: center; gap: 0.4rem; }
   .honk { padding: 0.5rem 2.2rem; font-size: 1.6rem; }
   .story h2 { font-size: 1.5rem; }
   .story > p { font-size: 0.9rem; }
@@ -150,11 +154,64 @@ h1 { margin: 0 auto 0 0; font-size: 1.5rem; }
   .portrait > svg { position: static; height: auto; max-height: max(44vh, 22rem); }
 }
 
-/* A phone has the chart just under the crest, and the Honk button always in reach. */
+/* A phone, held either way, has all that's needed for play on its first screen. */
+@media (width < 44rem), (height < 30rem) and (orientation: landscape) {
+  .page > header { flex-wrap: nowrap; gap: 0; height: 2.5rem; padding: 0 0.25rem; }
+  .page > header > button { flex: none; }
+  h1 { position: absolute; clip-path: inset(50%); width: 1px; height: 1px; overflow: hidden; }
+  .levels { order: 0; flex: 1; gap: 0; min-width: 0; }
+  .levels [role="tab"] { flex: 1; justify-content: center; min-width: 0; padding-inline: 0.1rem; }
+  .levels [class*="coat-"] { width: 100%; height: 1.9rem; }
+  .won { inset: 0 0 auto auto; padding: 1px; }
+
+  .story { padding: 0 0.75rem; }
+  .story h2 { margin-top: 0.3rem; font-size: 1.25rem; }
+
+  /* The parts of the tray, the calls and the chart are mixed here, in the order that they're needed. */
+  .console {
+    grid-template: "pitches pitches pitches" 2.75rem "undo honk ask" 3.25rem / minmax(0, 1fr) auto minmax(0, 1fr);
+    gap: 0 0.25rem;
+    padding: 0 0.75rem 0.75rem;
+  }
+
+  .console :is(.tray, .history, .calls, .chart) { display: contents; }
+  .console :is(.tools, .tray > p, .chart > svg, .sums, .afterword) { grid-column: 1 / -1; margin-top: 0.4rem; }
+  .console :is(.chart > svg, .sums, .afterword) { order: 2; }
+  .console :is(.history > button, .listen) { order: 1; height: 2.5rem; padding-inline: 0.25rem; font-size: 0.8rem; white-space: normal; }
+  .console .pitches { grid-area: pitches; }
+  .console :is(.history > .undo, .ask) { height: 2.75rem; font-size: 0.95rem; }
+  .console .undo { grid-area: undo; }
+  .console .ask { grid-area: ask; }
+  .console .honk { grid-area: honk; align-self: start; margin-top: 0.1rem; padding: 0.45rem 1.5rem; font-size: 1.5rem; }
+}
+
+/* Held upright, it has only a strip of the valley. */
 @media (width < 44rem) {
-  .console { display: flex; flex-direction: column; align-items: stretch; padding: 0.6rem 0.75rem 0; }
-  .console > .chart { order: -1; }
-  .calls { position: sticky; bottom: 0; display: flex; flex-wrap: wrap; padding: 0.4rem 0 0.7rem; background: var(--night); }
+  .stage {
+    --valley-zoom: 1.4;
+    grid-template-rows: auto minmax(6.25rem, 1fr) auto;
+    background: linear-gradient(#33285a, #6d3f72 3rem, #d9736a 7rem, #ffc47d 11rem);
+  }
+
+  .portrait { margin-top: -0.75rem; }
+}
+
+/* A short one moves the story below the controls. */
+@media (width < 44rem) and (height < 49rem), (height < 30rem) and (orientation: landscape) {
+  .story > :is(h2, p) { display: none; }
+  .afterword { display: block; }
+}
+
+/* Held sideways, it gives the crest its whole height, and the rest scrolls by in a column. */
+@media (width >= 44rem) and (height < 30rem) and (orientation: landscape) {
+  .page { grid-template-rows: 1fr; }
+  .page > header { position: absolute; inset: 0 0 auto 60%; z-index: 2; }
+  .page > main { display: block; }
+  .stage { position: sticky; top: 0; grid-template-rows: auto minmax(6.25rem, 1fr) 6rem; min-height: 100svh; }
+  .story { padding-top: 2.5rem; }
+  .portrait { grid-row: 1 / -1; }
+  .console { position: relative; z-index: 1; margin: -6rem 0 0 60%; background: var(--night); }
+  .console .tools button { font-size: 0.65rem; }
 }
 
 @media (width > 100rem) and (height > 56rem) {

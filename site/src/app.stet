@@ -22,7 +22,7 @@ view Page() {
   var shows_help = false
 
   <div class="page dark coat-{game.coat(game.level_index)}" on.keydown={keys.press(event)}>
-    <header>
+    <header id="top">
       <h1>"Plumb a Dinosaur’s Crest"</h1>
       <Roster/>
       <button
@@ -46,8 +46,7 @@ view Page() {
     <main>
       <tabs.Panel id="levels" class="stage">
         <section class="story">
-          <h2>{game.level.name}</h2>
-          <p>{game.level.story}</p>
+          <Story/>
           <Verdict/>
         </section>
         <div class="distance"><Valley/></div>
@@ -57,12 +56,19 @@ view Page() {
         <Tray/>
         <CallButtons/>
         <Chart/>
+        // A short screen has the story here, below what's needed for play.
+        <section class="afterword"><Story/></section>
       </div>
     </main>
     <tooltips.Tooltips/>
     <dialog.ConfirmDialog/>
     if @shows_help { <Help on.close={@shows_help = false}/> }
   </div>
+}
+
+view Story() {
+  <h2>{game.level.name}</h2>
+  <p>{game.level.story}</p>
 }
 
 view CallButtons() {
@@ -74,15 +80,19 @@ view CallButtons() {
     >
       "Honk!"
     </button>
-    <button class="ghost" on.click={game.listen()}><Icon name={icons.ear}/>"Hear the herd"</button>
+    <button class="ghost listen" on.click={game.listen()}>
+      <Icon name={icons.ear}/>"Hear the herd"
+    </button>
     <button class="ghost ask" on.click={ask_for_hint()}>
       <Icon name={icons.lightbulb}/>"Hint"
     </button>
   </div>
 }
 
-// The focus goes along, since the hint's own buttons are many tab stops away.
+// The focus goes along, since the hint's own buttons are many tab stops away. So does the
+// page, since the controls may have been scrolled over the hint.
 fn ask_for_hint() {
   game.ask_for_hint()
   Window.focus("verdict")
+  Window.scroll_into_view("top")
 }

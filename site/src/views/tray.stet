@@ -26,7 +26,7 @@ pub view Tray() {
     </div>
     <div class="history">
       <button
-        class="ghost small"
+        class="ghost small undo"
         disabled={not game.history.can_undo()}
         on.click={game.undo_change()}
       >

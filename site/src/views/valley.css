@@ -1,5 +1,8 @@
 .valley { position: absolute; inset: 0; width: 100%; height: 100%; overflow: visible; pointer-events: none; }
 
+/* Where the valley is only a strip, its sky goes behind the herd's advice, so the herd needn't shrink. */
+.scene { scale: var(--valley-zoom, 1); transform-origin: 260px 345px; }
+
 .herd { transition: translate 2.4s 0.5s ease-in-out, scale 2.4s 0.5s ease-in-out; }
 
 .shadow { fill: #0003; }

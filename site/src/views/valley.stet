@@ -38,24 +38,26 @@ pub view Valley() {
     role="img"
     aria-label="The herd, {herd.figure(game.paces)} paces away"
   >
-    <Scenery/>
-    <g
-      key={game.level.name}
-      class="herd"
-      class.stirred={calls.caller != :nobody and game.heard != :nothing}
-      class.glad={game.is_accepted}
-      style.translate="{@spot.x}px {@spot.y}px"
-      style.scale="{1.0 - 0.76 * @far}"
-    >
-      for place in places {
-        <g
-          transform="translate({place.x} {place.y}) scale({place.size})"
-          class.behind={place.y < -20}
-          style.--lag="{place.x - 300}ms"
-        >
-          <Duckbill/>
-        </g>
-      }
+    <g class="scene">
+      <Scenery/>
+      <g
+        key={game.level.name}
+        class="herd"
+        class.stirred={calls.caller != :nobody and game.heard != :nothing}
+        class.glad={game.is_accepted}
+        style.translate="{@spot.x}px {@spot.y}px"
+        style.scale="{1.0 - 0.76 * @far}"
+      >
+        for place in places {
+          <g
+            transform="translate({place.x} {place.y}) scale({place.size})"
+            class.behind={place.y < -20}
+            style.--lag="{place.x - 300}ms"
+          >
+            <Duckbill/>
+          </g>
+        }
+      </g>
     </g>
   </svg>
 }

@@ -28,8 +28,19 @@ button:hover { background: #43345a; }
 .show, .do { background: #b9ccff; color: var(--ink); }
 .show:hover, .do:hover { background: #d5e0ff; }
 
-/* Here the crest is below this box, and mustn't move under a finger when the words change. */
-@media (width < 44rem), (orientation: portrait) {
-  .verdict { height: 5.75rem; margin-top: 0.4rem; padding: 0.3rem 0.6rem; }
+@media (width < 68rem), (orientation: portrait), (height < 30rem) {
+  .hinting p { font-size: 0.8rem; line-height: 1.17; }
+}
+
+/* Here the box keeps its size, so that the crest doesn't move under a finger when the words change. */
+@media (width < 44rem), (orientation: portrait), (height < 30rem) {
+  .verdict { height: 5.25rem; min-height: 0; margin-top: 0.25rem; padding: 0.25rem 0.6rem; }
   p { font-size: 0.85rem; line-height: 1.25; }
+  .hinting p { align-self: center; }
+  .hinting button { padding-inline: 0.6rem; }
+}
+
+/* A narrower box needs more lines. */
+@media (width < 24rem), (width >= 44rem) and (height < 30rem) {
+  .verdict { height: 6.5rem; }
 }
