@@ -59,3 +59,13 @@ test "the keys do nothing behind the guide" {
   tab.press("h")
   expect tab.has_text(css(".verdict"), "puff")
 }
+
+test "the guide explains hints and lists their key, and closing it leaves the hint on show" {
+  tab = open_tab("/")
+  tab.press("i")
+  tab.click("How to play")
+  expect tab.has_text(role(:dialog), "Show me a step draws a change to one cell")
+  expect tab.has_text(role(:dialog), "won with help") and tab.has_text(css(".shortcuts"), "Hint")
+  tab.press("escape")
+  expect not tab.is_visible(role(:dialog)) and tab.is_visible("Show me a step")
+}

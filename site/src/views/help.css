@@ -3,6 +3,7 @@
 h2 { outline: none; font: italic 700 1.8rem var(--font-heading); }
 h3 { margin: 1rem 0 0.2rem; }
 p { margin: 0; color: var(--faded); }
+p + p { margin-top: 0.4rem; }
 strong { color: var(--cream); }
 
 ul { display: grid; gap: 0.6rem; margin: 1rem 0 0; padding: 0; }

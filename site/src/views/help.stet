@@ -31,6 +31,16 @@ pub view Help(on.close) {
       "Drag out of a tube’s side to start a dead end, and push its tip back to shorten it. To lengthen "
       "the passage, drag a detour from one piece round to the next. Right-click erases."
     </p>
+    <h3>"Hints"</h3>
+    <p>
+      "Stuck? "<strong>"Hint"</strong>" says whether your tubes can still lead to a match, or marks in green how much of "
+      "the route can stay. "<strong>"Show me a step"</strong>" draws a change to one cell in blue, and "
+      <strong>"Do it"</strong>" makes that change and shows the next. Undo takes a step back, and Escape puts the hint away."
+    </p>
+    <p>
+      "Just asking is free. If you see a step before a herd’s first win, it’s won with help, and gets a "
+      "light bulb in the row of dinosaurs instead of a check mark."
+    </p>
     <h3>"Keys"</h3>
     <p>"Tab to the crest, and move with the arrows. Enter taps a cell, and Delete empties it."</p>
     <shortcuts.Sheet commands={keys.commands}/>
