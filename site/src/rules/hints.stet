@@ -25,6 +25,25 @@ pub data Hint { finding: Finding, step: Step? = none }
 // Its steps lead to one answer while wrong tubes are cut off, and to one more once everything fits.
 // They change a cell at most once for each, which is why twice the crest's cells is enough.
 pub fn of(layout: Layout, call: Voice) -> Hint {
+  claim (result.finding == :matches) == steps.matches(layout, call)
+  claim (result.step is none) == (result.finding == :matches)
+  claim if result is Hint { finding: :one_change, step: some(step) } {
+    steps.matches(step.applied_to(layout), call)
+  }
+
+  claim if result is Hint { finding: :all_fits, step: some(step) } {
+    every join in joins.reached(layout) { join.is_in(step.applied_to(layout)) }
+  }
+
+  // Each marked cell keeps the join that leads into it.
+  claim if result.step is some(step) {
+    every cell in result.finding.run() {
+      any join: Join {
+        join.to() == cell and join.is_in(layout) and join.is_in(step.applied_to(layout))
+      }
+    }
+  }
+
   if steps.matches(layout, call) { return Hint { finding: :matches } }
   if steps.to_match(layout, call) is some(step) { return Hint { finding: :one_change, step } }
   solver = Solver(layout, call)
@@ -42,6 +61,10 @@ pub fn of(layout: Layout, call: Voice) -> Hint {
 
 // The furthest that a good route goes on through the layout's joins, while it stays good.
 fn longest_route(layout: Layout, solver: Solver, route: List<Join>, end: Cell) -> List<Join> {
+  proved require every join in route { join.is_in(layout) }
+
+  claim every join in result { join.is_in(layout) }
+
   joins.at(layout, end)
       .filter(join => solver.find(route: copy route + [join]) is not none)
       .map(join => longest_route(layout, solver, copy route + [join], join.to()))
@@ -52,6 +75,8 @@ fn longest_route(layout: Layout, solver: Solver, route: List<Join>, end: Cell) -
 // An answer that begins with the route, and keeps each of the player's other joins that it can,
 // from the route outward.
 fn answer_keeping_most(layout: Layout, solver: Solver, route: [Join]) -> Layout {
+  claim every join in route { join.is_in(result) }
+
   var answer = solver.find(route: route) else panic("every crest has an answer")
   var kept = List<Join>(), cells = route.map(join => join.to()), done = 0
   while cells.get(done) is some(cell) {

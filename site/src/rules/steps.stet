@@ -24,6 +24,8 @@ pub fn matches(layout: Layout, call: Voice) -> Bool {
 
 // A step that makes the crest match, if there is one. It breaks as few joins as it can.
 pub fn to_match(layout: Layout, call: Voice) -> Step? {
+  claim if result is some(step) { matches(step.applied_to(layout), call) }
+
   reached = joins.reached(layout)
   layout.crest.hollow.keys()
     .flat_map(cell => choices_at(layout, cell))
@@ -50,6 +52,11 @@ fn choices_at(layout: Layout, cell: Cell) -> List<Step> {
 // Gives one cell the piece that it has in the answer, so no cell is changed twice on the way there.
 // It cuts off wrong tubes first, and then works outward from the throat.
 pub fn toward(layout: Layout, answer: Layout) -> Step {
+  // It never breaks a join that the crest and the answer share.
+  claim every join: Join {
+    if join.is_in(layout) and join.is_in(answer) { join.is_in(result.applied_to(layout)) }
+  }
+
   plan = airway.trace(answer)
   wrong = wrong_joins(layout, answer)
   steps = layout.crest.hollow.keys()

@@ -33,9 +33,14 @@ pub view Help(on.close) {
     </p>
     <h3>"Hints"</h3>
     <p>
-      "Stuck? "<strong>"Hint"</strong>" says whether your tubes can still lead to a match, or marks in green how much of "
-      "the route can stay. "<strong>"Show me a step"</strong>" draws a change to one cell in blue, and "
-      <strong>"Do it"</strong>" makes that change and shows the next. Undo takes a step back, and Escape puts the hint away."
+      "Stuck? "
+      <strong>"Hint"</strong>
+      " says whether your tubes can still lead to a match, or marks in green how much of "
+      "the route can stay. "
+      <strong>"Show me a step"</strong>
+      " draws a change to one cell in blue, and "
+      <strong>"Do it"</strong>
+      " makes that change and shows the next. Undo takes a step back, and Escape puts the hint away."
     </p>
     <p>
       "Just asking is free. If you see a step before a herd’s first win, it’s won with help, and gets a "
