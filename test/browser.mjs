@@ -113,12 +113,17 @@ async function openTab(call, address) {
     await mouse("mouseReleased", points.at(-1))
   }
 
+  async function load() {
+    await send("Page.navigate", { url: address })
+    await run(middleOf, "main")
+  }
+
   // The page's content policy would keep out the recorder.
   await send("Page.enable")
   await send("Page.setBypassCSP", { enabled: true })
-  await send("Page.navigate", { url: address })
-  await run(middleOf, "main")
-  return { run, drag, click: drag, collectGarbage: () => send("HeapProfiler.collectGarbage") }
+  await load()
+  const collectGarbage = () => send("HeapProfiler.collectGarbage")
+  return { run, drag, click: drag, reload: load, collectGarbage }
 }
 
 // Waits for an element to be drawn.
