@@ -6,7 +6,7 @@ A puzzle that honks. Fit tubes inside a duck-billed dinosaur's crest, from throa
     stet test --scripts    # needs Node 22.15 or later, and Chromium
     stet prove
 
-**Drag** through the crest to carve a tube, **tap** a piece to turn it, or place pieces from the tray. Then press **Honk!** It works with a mouse, a finger or the keyboard, and the **?** button has the rest. Your work is saved in the browser.
+**Drag** through the crest to carve a tube, **tap** a piece to turn it, or place pieces from the tray. Then press **Honk!** If you're stuck, **Hint** builds on the tubes that you have. It works with a mouse, a finger or the keyboard, and the **?** button has the rest. Your work is saved in the browser.
 
 It's written in Stet, whose pages are experimental. It has only been tried in Chromium.
 
@@ -38,9 +38,10 @@ An **answer** is any layout that the herd would accept, and in which the air rea
 
 - Except in 1, **Show me a step** draws a change to one cell, and says it in words. It lays, replaces, turns or removes a piece, and only ever turns a fossil. In 2 it makes the crest match, in 3 it keeps all those joins, and in 4 it keeps that run joined.
 - **Do it** makes the change, as one step of Undo, and shows the next hint with its step. Any other change to the crest, from any tab, puts the hint away. So do Escape, a honk and a change of dinosaur.
+- In 4, steps first cut off what's wrong, and spare each of the player's other joins that an answer can keep. Pieces that get no air aren't built on, and may be replaced.
 - The same layout always gets the same hint. It comes within a second on a desktop, for the eight dinosaurs and the first 200 strays.
 - A herd that's first won after a step was shown for it is **won with help**, and has a light bulb in place of a check mark. The sentence alone isn't help. Undo, Start over, a reload and another tab don't erase help, and steps shown after a win don't change its mark. Wins in earlier saves are unaided, and each new stray starts with no help.
-- At 390×664, 390×800 and 844×390, the whole crest, the herd, its advice or the hint, both pitch rows, Honk!, Hint and Undo are in view together.
+- At 390×664, 390×800 and 844×390, the whole crest, the herd, its advice or the hint, both pitch rows, Honk!, Hint and Undo are in view together. A phone hides the title, and a short one has the story below the controls.
 
 These must always hold:
 
@@ -57,9 +58,11 @@ These hold for every layout, for calls that return. Those about hertz, paces and
 - There's a voice just when the air reaches the nostril, and an overtone is muffled just when it's within a third of passage ÷ dead end, or of an odd multiple of that, for one of the dead ends.
 - A longer passage has a lower pitch in hertz, whatever its route and its dead ends.
 - The herd accepts a voice just when its length and muffled overtones are the call's.
-- The record of wins gains a herd just when it's given a voice that matches that herd's call. No other change to it adds a win, and none takes one from the eight dinosaurs. A new stray starts with no win and no saved pieces.
+- The record of wins gains a herd just when it's given a voice that matches that herd's call. No other change to it adds a win, and none takes one from the eight dinosaurs. A new stray starts with no win, no help and no saved pieces.
 - Keeping a crest records just its pieces, and changes no other crest's. Nothing else in the record changes the pieces of the eight dinosaurs. Writing the record to the browser and rebuilding a crest from it are only tested.
 - A voice that's better in one way and worse in none has fewer faults. Fewer faults put the herd fewer paces away, and give its answer more volume and less echo. Any voice brings it closer than a puff does, and only a match brings it all the way.
+- A hint says to honk just when the herd would accept the crest, and otherwise has a step. A step changes no cell but its own. If the hint says that one change would do it, its step gives a match. If it says that everything fits, its step keeps every join that the air reaches. If it marks cells, each keeps a join that it had. That the search's answers have the joins that were asked for, and that the herd accepts them, is checked on every call.
+- The record gains help for a herd just when it's told of a step before that herd is won. Nothing but a new stray takes help away, and that takes none from the eight dinosaurs. A win's mark never changes while the win is kept, and recording a step changes no pieces and no wins.
 - No piece is ever outside the crest, and no fossil in it is lost or reshaped.
 
 The proofs stop at these values. None says what the page passes to the rules, what it draws, or how it sounds.
@@ -74,15 +77,20 @@ The proofs stop at these values. None says what the page passes to the rules, wh
 - That each of the eight dinosaurs can be won with the pointer, and by taps alone. That each of the first 150 strays has an answer, and is the same puzzle that it always was, since a save has only its number. The search that invents a stray checks its call each time, and isn't proved to end.
 - That work isn't lost. Tests press every button on a stray, and play in two tabs at once. test/crash.mjs kills Chromium three seconds after a win. If two tabs save within a few milliseconds of each other, one change can still be lost.
 - That carving doesn't block a passage, which is checked at each step of a drag. Tests tap every empty cell along an answer to each dinosaur, and drag at random.
+- That a hint is the first of the four that's true, and that its run is the longest. Tests compare hints with a plain model that lists every answer, in the three smallest crests and in small ones with random fossils.
+- That Do it reaches a match within twice the crest's cells, and keeps a marked run joined from the throat. Tests follow the steps from random layouts of the dinosaurs and of any stray, and from the untouched crests of the first 200. The search isn't proved to end, or a stray to have an answer without a loop.
+- That the same layout gets the same hint, and within a second. test/hint_time.mjs times the two slowest layouts that are known, which take about 0.2 s in Chromium.
+- That a hint leaves the crest and the herd alone until Do it, and goes away when it should. After every event of a page test, a `tested claim` checks that a step on show has been recorded as help, unless its herd was won before.
+- What a phone shows at once, for each dinosaur and the first stray. That's measured in a desktop Chromium's window, and not on a phone.
 - The rest of carving, undo, the keys, the chart, the herd's advice, and that the page fits windows of any shape.
 
 ## The code
 
 | In site/src | What it has |
 |-|-|
-| rules/ | The game, with no page. A `layout` is traced into an `airway`, which gives a `voice`, which the `herd` judges. `laws` has the proofs that compare layouts |
+| rules/ | The game, with no page. A `layout` is traced into an `airway`, which gives a `voice`, which the `herd` judges. `laws` has the proofs that compare layouts. `hints` asks the `solver` for an answer, and `steps` for a way toward it |
 | sound/ | The synthesizer, where each sound is placed, and the speaker that plays it |
 | game.stet, calls.stet, keys.stet | The state of play |
 | views/ | The drawings and controls |
 
-It uses Stet's look, tabs, dialog, tooltips, shortcuts, icons and extra/undo. It leaves out toasts, since the herd's advice has to stay in view while you work.
+It uses Stet's look, tabs, dialog, tooltips, shortcuts, icons and extra/undo. It leaves out toasts, since the herd's advice and a hint have to stay in view while you work.

@@ -22,8 +22,8 @@ pub fn Finding.run(self) -> List<Cell> {
 
 pub data Hint { finding: Finding, step: Step? = none }
 
-// Its steps lead to one answer while wrong tubes are cut off, and to one more once everything fits.
-// They change a cell at most once for each, which is why twice the crest's cells is enough.
+// The steps head for one answer while wrong tubes are cut off, and for one more once everything
+// fits. They change a cell at most once for each, so as to stay within twice the crest's cells.
 pub fn of(layout: Layout, call: Voice) -> Hint {
   claim (result.finding == :matches) == steps.matches(layout, call)
   claim (result.step is none) == (result.finding == :matches)
