@@ -10,6 +10,10 @@ A puzzle that honks. Fit tubes inside a duck-billed dinosaur's crest, from throa
 
 It's written in Stet, whose pages are experimental. It has only been tried in Chromium.
 
+## Open questions
+
+- **Should a stray that's opened again forget the steps that were shown for it?** The ticket for Go doesn't say. Here it doesn't forget, since a win may be marked unaided only if no step was shown for that herd before it. Otherwise a player could see the answer, go away and back, and get a check mark. The cost is that the save keeps the number of each such stray.
+
 ## The rules
 
 - Every piece is one unit long. Two pieces join where both are open, and bone stops up any other opening. A fossil can be turned, but not removed.
@@ -22,10 +26,22 @@ It's written in Stet, whose pages are experimental. It has only been tried in Ch
 - A drag counts when it's let go, at a honk, or when a hint is asked for. Any other change to the crest meanwhile drops it. A change from another tab also clears Undo, if it's to the same crest.
 - Undo doesn't outlast a reload or a change of dinosaur, so Start over is final after either.
 - The tray has one Fork, which takes its shape from the neighbors that face it.
-- Only one stray is kept. Next erases it, and asks first unless its crest is untouched or its herd has just come.
 - If a save can't be read, the game starts afresh without a word, or from an earlier version's save if there is one.
 
 The model is a toy based on quarter-wave tubes, and the calls are invented.
+
+### Strays
+
+- Only one stray's tubes and win are kept. Next and Go erase them, and ask first unless its crest is untouched or its herd has just come. The stray that opens has an untouched crest, nothing to undo, and a herd that's 100 paces away and not won.
+- While a stray is on show, **Go**, or Enter in the **Stray number** field, opens the stray with that number. Go with the number on show changes nothing, and doesn't ask.
+- The field takes a whole number from 1 to 9999, in the digits 0 to 9, and ignores leading zeros and spaces around it. For anything else it says "Enter a number from 1 to 9999", and nothing else changes. Typing in it sets off no shortcut.
+- Next goes on from the number on show, also past 9999. A reload stays on that stray, and other tabs follow it. If another tab opens a different stray while the question is up, Leave it leaves that one alone.
+- The field is under the story, and on any phone it's below the controls. When Go opens a stray, the page goes back to its top, and the focus to the herd's advice.
+
+These must always hold:
+
+- A number gives the same crest, fossils and call, whether it's reached by Go or by Next.
+- Go never changes the tubes or the wins of the eight dinosaurs.
 
 ### Hints
 
@@ -41,6 +57,7 @@ An **answer** is any layout that the herd would accept, and in which the air rea
 - In 4, steps first cut off what's wrong, and spare each of the player's other joins that an answer can keep. Pieces that get no air aren't built on, and may be replaced.
 - The same layout always gets the same hint. It comes within a second on a desktop, for the eight dinosaurs and the first 200 strays.
 - A herd that's first won after a step was shown for it is **won with help**, and has a light bulb in place of a check mark. The sentence alone isn't help. Undo, Start over, a reload and another tab don't erase help, and steps shown after a win don't change its mark. Wins in earlier saves are unaided, and each new stray starts with no help.
+- A stray that's opened again isn't new. If a step was ever shown for that number, even after a win that has since been erased, its next win is with help. Steps for strays that were left before there was a Go aren't on record.
 - At 390×664, 390×800 and 844×390, the whole crest, the herd, its advice or the hint, both pitch rows, Honk!, Hint and Undo are in view together. A phone hides the title, and a short one has the story below the controls.
 
 These must always hold:
