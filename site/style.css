@@ -50,7 +50,7 @@
 
 h1 { margin: 0 auto 0 0; font-size: 1.5rem; }
 
-.levels { gap: 0.15rem; border: 0; box-shadow: none; }
+.levels { flex: none; gap: 0.15rem; border: 0; box-shadow: none; }
 .levels [role="tab"] { position: relative; height: auto; margin: 0; padding: 0.2rem 0.3rem; border: 0; border-radius: 10px; }
 .levels [role="tab"]:hover { background: #fff1; }
 .levels [role="tab"][aria-selected="true"] { background: #fff2; box-shadow: inset 0 0 0 2px var(--passage); }

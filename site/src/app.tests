@@ -1,4 +1,5 @@
 import test_tabs { css, open_tab }
+import ./phones { is_inside }
 
 with test_tabs
 
@@ -48,5 +49,19 @@ test "the herd has room, and a cell can be pressed, in a window of any shape" {
       expect tab.bounding_box(css("#cell_0_0")).height >= 20.0
       expect not tab.overflows_horizontally(css("html"))
     }
+  }
+}
+
+test "all nine pictures in the row of dinosaurs are whole" {
+  set_time_limit(3m)
+  tab = open_tab("/")
+  tab.click(each("Hatchling", "Cornusaurus"))
+  for width in [320, 710, 890, 896, 900, 915, 930, 960, 1080, 1090, 1920] {
+    tab.resize(width, 700)
+    row = tab.bounding_box(css(".levels"))
+    pictures = tab.bounding_boxes(css(".levels svg"))
+    expect pictures.size == 9 and pictures.all(picture => is_inside(picture, row))
+    expect not tab.overflows_horizontally(css(".levels"))
+    expect not tab.overflows_horizontally(css("html"))
   }
 }

@@ -19,7 +19,7 @@ const cell_widths: List<(Str, F64, F64)> = [
   ("Cornusaurus", 33.5, 36.0),
 ]
 
-fn is_inside(inner: BoundingBox, outer: BoundingBox) -> Bool {
+pub fn is_inside(inner: BoundingBox, outer: BoundingBox) -> Bool {
   outer.x <= inner.x
     and outer.y <= inner.y
     and inner.x + inner.width <= outer.x + outer.width
