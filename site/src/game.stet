@@ -102,7 +102,7 @@ pub action open_next_level() {
   number = @stray_number
   is_unfinished = @kept != Layout(@level.crest) and not @is_accepted
   if is_unfinished and not await agrees_to_leave(@level.name) { return }
-  @saved.change(it => it.replace_stray(number))
+  @saved.change(it => it.replace_stray(number, number +% 1))
   enter(stray_index)
 }
 

@@ -3,7 +3,8 @@
 import ./crest { Crest }
 import ./voice { Voice }
 
-pub data Level { key name: Text, story: Text, crest: Crest, call: Voice }
+// Strays share their names, so it takes the number to tell them apart.
+pub data Level { key name: Text, story: Text, crest: Crest, call: Voice, stray_number: u32? = none }
 
 pub const all: List<Level> = [
   Level {

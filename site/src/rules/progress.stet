@@ -46,6 +46,8 @@ pub type Progress {
   claim every method except [keep, replace_stray] {
     every name: Text { @pieces(name) == (old self).pieces(name) }
   }
+  // Only a new stray changes the number.
+  claim every method except [replace_stray] { @stray_number == old @stray_number }
 
 pub Progress is Json
 
@@ -63,13 +65,23 @@ pub fn Progress.is_won(self, name: Str) -> Bool { @work.get(name)?.is_won else f
 
 pub fn Progress.is_helped(self, name: Str) -> Bool { @work.get(name)?.is_helped else false }
 
+// A tab can be late to hear that another has replaced the stray. What it saves then is left out,
+// since the new stray may have the same name.
+fn Progress.is_gone(self, level: Level) -> Bool {
+  claim result == (level.stray_number is not none and level.stray_number != @stray_number)
+
+  level.stray_number is some(number) and number != @stray_number
+}
+
 // A step is help unless its herd has already been won.
 pub fn Progress.show_step(edit self, level: Level) {
   claim every name: Text { @is_won(name) == (old self).is_won(name) }
+  spec is_help = not old @is_gone(level) and not old @is_won(level.name)
   claim every name: Text {
-    @is_helped(name) == ((old self).is_helped(name) or (name == level.name and not @is_won(name)))
+    @is_helped(name) == ((old self).is_helped(name) or (name == level.name and is_help))
   }
 
+  if @is_gone(level) { return }
   if not @is_won(level.name) { @work.get_or_insert(level.name, Work {}).is_helped = true }
 }
 
@@ -77,17 +89,19 @@ pub fn Progress.show_step(edit self, level: Level) {
 pub fn Progress.hear(edit self, level: Level, honk: Voice?) {
   spec is_right = honk is some(voice) and herd.is_match(level.call, voice)
   claim every name: Text {
-    @is_won(name) == ((old self).is_won(name) or (name == level.name and is_right))
+    @is_won(name)
+      == ((old self).is_won(name) or (name == level.name and is_right and not @is_gone(level)))
   }
 
+  if @is_gone(level) { return }
   if herd.accepts(level.call, honk) { @work.get_or_insert(level.name, Work {}).is_won = true }
 }
 
 // Only one stray is remembered, so that what's saved doesn't grow. This does nothing if another tab
-// has already replaced the stray with this number.
-pub fn Progress.replace_stray(edit self, number: u32) {
-  claim if number == old @stray_number {
-    @stray_number == number +% 1
+// has already replaced the one that's being left.
+pub fn Progress.replace_stray(edit self, left: u32, number: u32) {
+  claim if left == old @stray_number and number != left {
+    @stray_number == number
   } else {
     identical(self, old self)
   }
@@ -102,9 +116,9 @@ pub fn Progress.replace_stray(edit self, number: u32) {
   claim every level in levels.all { @pieces(level.name) == (old self).pieces(level.name) }
   claim every level in levels.all { @is_helped(level.name) == (old self).is_helped(level.name) }
 
-  if number != @stray_number { return }
+  if left != @stray_number or number == left { return }
   @work.retain((name, _) => is_real(name))
-  @stray_number = @stray_number +% 1
+  @stray_number = number
 }
 
 fn is_real(name: Str) -> Bool { levels.all.any(level => level.name == name) }
@@ -122,9 +136,16 @@ pub fn Progress.keep(edit self, level: Level, layout: Layout) {
     name == level.name or @pieces(name) == (old self).pieces(name)
   }
 
-  claim every cell, piece in layout.pieces { @pieces(level.name).has(Placed { cell, piece }) }
-  claim every placed in @pieces(level.name) { layout.pieces.get(placed.cell) == placed.piece }
+  claim if @is_gone(level) { identical(self, old self) }
+  claim if not @is_gone(level) {
+    every cell, piece in layout.pieces { @pieces(level.name).has(Placed { cell, piece }) }
+  }
 
+  claim if not @is_gone(level) {
+    every placed in @pieces(level.name) { layout.pieces.get(placed.cell) == placed.piece }
+  }
+
+  if @is_gone(level) { return }
   edit work = @work.get_or_insert(level.name, Work {})
   work.pieces = layout.pieces.map((cell, piece) => Placed { cell, piece })
 }

@@ -4,10 +4,21 @@ test "a late save from another tab doesn't pass a win to the next stray with tha
   (first, namesake) = (strays.level(1), strays.level(36))
   expect first.name == namesake.name and first.call != namesake.call
   var progress = Progress()
-  progress.replace_stray(1)
+  progress.replace_stray(1, 2)
   progress.hear(first, first.call)
-  for number in 2..36 { progress.replace_stray(u32(number)) }
+  for number in 2..36 { progress.replace_stray(u32(number), u32(number + 1)) }
   expect progress.stray_number == 36 and not progress.is_won(namesake.name)
+}
+
+test "a late save doesn't reach a stray of the same name that has just been gone to" {
+  (first, namesake) = (strays.level(1), strays.level(36))
+  var progress = Progress()
+  progress.replace_stray(1, 36)
+  progress.show_step(first)
+  progress.keep(first, Layout(first.crest))
+  progress.hear(first, first.call)
+  expect not progress.is_won(namesake.name) and not progress.is_helped(namesake.name)
+  expect progress.pieces(namesake.name).is_empty()
 }
 
 test "no stray has a real dinosaur's name, which would keep its work for ever" {
@@ -30,7 +41,7 @@ test "a win is unaided just when no step came before it" (events: List<Event>) {
       :start_over(who) => progress.keep(herds[Int(who)], Layout(herds[Int(who)].crest))
       :reload => progress = json.decode<Progress>(json.encode(progress))
       :next_stray => {
-        progress.replace_stray(progress.stray_number)
+        progress.replace_stray(progress.stray_number, progress.stray_number + 1)
         herds[2] = strays.level(progress.stray_number)
         story.retain(it => it is not :step(:stray) | :right_honk(:stray))
       }

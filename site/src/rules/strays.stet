@@ -38,7 +38,7 @@ fn invent(number: u32) -> Stray {
     add_fossils(edit chance, edit crest, answer)
     call = voice.of(airway.trace(carve(crest, answer))) else continue
     if call.length == answer[0].size and call.muffled.size >= 2 {
-      return Stray { level: Level { name, story, crest, call }, answer }
+      return Stray { level: Level { name, story, crest, call, stray_number: number }, answer }
     }
   }
 }
