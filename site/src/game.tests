@@ -63,7 +63,7 @@ test "a stray stays until the next is asked for, which starts afresh" {
   tab.click("Leave it")
   expect tab.texts(css(".story h2")) == ["Bombotitan"] and tab.count(css(".cell .trunk")) == 6
   expect tab.has_text(css(".verdict"), "Honk to call it closer.")
-  expect tab.stored(:unsent, "progress") == `{"last_open":8,"stray_number":2,"work":{}}`
+  expect tab.stored(:unsent, "progress") == `{"last_open":8,"stray_number":2,"work":{},"shown_strays":[]}`
 }
 
 test "a stray that another tab calls up hasn't heard the honk that was made at the last one" {

@@ -5,6 +5,7 @@ import ./hex { Cell }
 import ./layout { Layout }
 import ./levels { Level }
 import ./piece { Piece }
+import ./strays
 import ./voice { Voice }
 
 pub data Placed is Json { cell: Cell, piece: Piece }
@@ -17,6 +18,9 @@ pub type Progress {
   pub readonly last_open: Int = 0,
   pub readonly stray_number: u32 = 1,
   work: Map<Text, Work> = Map(),
+
+  // The strays that a step has ever been shown for. Their work goes, but they can be opened again.
+  shown_strays: Set<u32> = Set(),
 }
   // Only a honk wins a herd.
   claim every method except [hear] {
@@ -48,6 +52,11 @@ pub type Progress {
   }
   // Only a new stray changes the number.
   claim every method except [replace_stray] { @stray_number == old @stray_number }
+  // A step that was shown for a stray is never forgotten.
+  claim every method {
+    every number in old @shown_strays { @shown_strays.has(number) }
+  }
+  claim every method except [show_step, replace_stray] { @shown_strays == old @shown_strays }
 
 pub Progress is Json
 
@@ -81,6 +90,11 @@ pub fn Progress.show_step(edit self, level: Level) {
     @is_helped(name) == ((old self).is_helped(name) or (name == level.name and is_help))
   }
 
+  claim every number: u32 {
+    @shown_strays.has(number) == ((old @shown_strays).has(number) or level.stray_number == number)
+  }
+
+  if level.stray_number is some(number) { @shown_strays.add(number) }
   if @is_gone(level) { return }
   if not @is_won(level.name) { @work.get_or_insert(level.name, Work {}).is_helped = true }
 }
@@ -97,28 +111,39 @@ pub fn Progress.hear(edit self, level: Level, honk: Voice?) {
   if herd.accepts(level.call, honk) { @work.get_or_insert(level.name, Work {}).is_won = true }
 }
 
-// Only one stray is remembered, so that what's saved doesn't grow. This does nothing if another tab
+// Only one stray's work is kept, so that what's saved stays small. This does nothing if another tab
 // has already replaced the one that's being left.
 pub fn Progress.replace_stray(edit self, left: u32, number: u32) {
-  claim if left == old @stray_number and number != left {
-    @stray_number == number
-  } else {
-    identical(self, old self)
+  spec is_replaced = left == old @stray_number and number != left
+  claim if is_replaced { @stray_number == number } else { identical(self, old self) }
+
+  // The stray starts with no pieces and no win, though an earlier one may have had its name. It has
+  // help just if a step was shown for its number.
+  claim if is_replaced {
+    every name: Text {
+      if (every level in levels.all { level.name != name }) {
+        @pieces(name).is_empty()
+          and not @is_won(name)
+          and @is_helped(name) == (name == strays.name_of(number) and @shown_strays.has(number))
+      }
+    }
   }
 
-  // A new stray starts with nothing, though an earlier one may have had its name.
-  claim if @stray_number != old @stray_number {
-    every name, _ in @work {
-      any level in levels.all { level.name == name }
-    }
+  spec leaves_help = is_replaced and (old self).is_helped(strays.name_of(left))
+  claim every other: u32 {
+    @shown_strays.has(other) == ((old @shown_strays).has(other) or (other == left and leaves_help))
   }
 
   claim every level in levels.all { @pieces(level.name) == (old self).pieces(level.name) }
   claim every level in levels.all { @is_helped(level.name) == (old self).is_helped(level.name) }
 
   if left != @stray_number or number == left { return }
+
+  // An earlier version's save has a stray's help only in its work.
+  if @is_helped(strays.name_of(left)) { @shown_strays.add(left) }
   @work.retain((name, _) => is_real(name))
   @stray_number = number
+  if @shown_strays.has(number) { @work[strays.name_of(number)] = Work { is_helped: true } }
 }
 
 fn is_real(name: Str) -> Bool { levels.all.any(level => level.name == name) }

@@ -61,3 +61,46 @@ test "a win in an earlier version's save is unaided, and stays so" {
   progress.show_step(levels.all[0])
   expect progress.is_won("Hatchling") and not progress.is_helped("Hatchling")
 }
+
+// Nos. 1 and 36 have the same name.
+const numbers: List<u32> = [1, 2, 36]
+const visited = numbers.map(strays.level)
+
+type Which = first | second | namesake
+type Move = see_step | win | go(Which) | reload
+
+test "a stray's win is unaided just when no step came before it on any visit" (moves: List<Move>) {
+  set_time_limit(2m)
+  var progress = Progress(), here = Which.first, seen = Set<Which>()
+  var win_had_help: Bool? = none
+  for move in moves {
+    match move {
+      :see_step => {
+        progress.show_step(visited[Int(here)])
+        seen.add(here)
+      }
+      :win => {
+        progress.hear(visited[Int(here)], visited[Int(here)].call)
+        if win_had_help is none { win_had_help = seen.has(here) }
+      }
+      :go(there) => {
+        progress.replace_stray(progress.stray_number, numbers[Int(there)])
+        if there != here { win_had_help = none }
+        here = there
+      }
+      :reload => progress = json.decode<Progress>(json.encode(progress))
+    }
+
+    name = visited[Int(here)].name
+    expect progress.is_won(name) == (win_had_help is not none)
+    expect progress.is_helped(name) == (win_had_help else seen.has(here))
+  }
+}
+
+test "the help for the stray in an earlier version's save is there on coming back" {
+  var progress = json.decode<Progress>(`{"stray_number":7,"work":{"Tubatitan":{"is_helped":true}}}`)
+  progress.replace_stray(7, 42)
+  expect not progress.is_helped("Tubatitan")
+  progress.replace_stray(42, 7)
+  expect progress.is_helped("Tubatitan")
+}

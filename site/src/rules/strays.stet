@@ -24,8 +24,10 @@ type Stray { level: Level, answer: List<List<Cell>> }
 // The same number always gives the same dinosaur.
 pub fn level(number: u32) -> Level { invent(number).level }
 
+pub fn name_of(number: u32) -> Text { "{name_starts[number % 7]}{name_ends[number % 5]}" }
+
 fn invent(number: u32) -> Stray {
-  name = "{name_starts[number % 7]}{name_ends[number % 5]}"
+  name = name_of(number)
   story = "Stray no. {number}, and new to science. Its herd’s call can be matched, but nobody has written down how."
   var chance = random.new(number)
   lean = Int(number) % 4
