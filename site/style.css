@@ -85,7 +85,7 @@ h1 { margin: 0 auto 0 0; font-size: 1.5rem; }
 
 .afterword { display: none; }
 .afterword h2 { margin: 0.5rem 0 0.25rem; font: italic 700 1.25rem var(--font-heading); }
-.afterword p { margin: 0; font-size: 0.9rem; }
+.afterword > p { margin: 0; font-size: 0.9rem; }
 
 .distance { grid-area: valley; position: relative; }
 .portrait { grid-area: portrait; position: relative; }
@@ -167,6 +167,10 @@ h1 { margin: 0 auto 0 0; font-size: 1.5rem; }
   .story { padding: 0 0.75rem; }
   .story h2 { margin-top: 0.3rem; font-size: 1.25rem; }
 
+  /* The field is below the controls at any height, so it stays put when a keyboard shortens the window. */
+  .story > .stray-form, .afterword > :is(h2, p) { display: none; }
+  .afterword:has(.stray-form) { display: block; }
+
   /* The parts of the tray, the calls and the chart are mixed here, in the order that they're needed. */
   .console {
     grid-template: "pitches pitches pitches" 2.75rem "undo honk ask" 3.25rem / minmax(0, 1fr) auto minmax(0, 1fr);
@@ -199,7 +203,7 @@ h1 { margin: 0 auto 0 0; font-size: 1.5rem; }
 /* A short one moves the story below the controls. */
 @media (width < 44rem) and (height < 49rem), (height < 30rem) and (orientation: landscape) {
   .story > :is(h2, p) { display: none; }
-  .afterword { display: block; }
+  .afterword, .afterword > :is(h2, p) { display: block; }
 }
 
 /* Held sideways, it gives the crest its whole height, and the rest scrolls by in a column. */

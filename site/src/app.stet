@@ -12,6 +12,7 @@ import ./views/board { Board }
 import ./views/chart { Chart }
 import ./views/help { Help }
 import ./views/roster { Roster }
+import ./views/stray_form { StrayForm }
 import ./views/tray { Tray }
 import ./views/valley { Valley }
 import ./views/verdict { Verdict }
@@ -56,7 +57,8 @@ view Page() {
         <Tray/>
         <CallButtons/>
         <Chart/>
-        // A short screen has the story here, below what's needed for play.
+        // A phone has the stray's field here, below what's needed for play, and a short one the
+        // story.
         <section class="afterword"><Story/></section>
       </div>
     </main>
@@ -69,6 +71,7 @@ view Page() {
 view Story() {
   <h2>{game.level.name}</h2>
   <p>{game.level.story}</p>
+  if game.is_stray { <StrayForm/> }
 }
 
 view CallButtons() {

@@ -99,11 +99,18 @@ pub action open_next_level() {
   skip if running
 
   if not @is_stray { return enter(@level_index + 1) }
-  number = @stray_number
+  _ = await go_to_stray(@stray_number +% 1)
+}
+
+// Returns false if the player stays with the stray that's on show.
+pub fn go_to_stray(number: u32) -> Bool {
+  left = @stray_number
+  if number == left { return false }
   is_unfinished = @kept != Layout(@level.crest) and not @is_accepted
-  if is_unfinished and not await agrees_to_leave(@level.name) { return }
-  @saved.change(it => it.replace_stray(number, number +% 1))
+  if is_unfinished and not await agrees_to_leave(@level.name) { return false }
+  @saved.change(it => it.replace_stray(left, number))
   enter(stray_index)
+  true
 }
 
 fn agrees_to_leave(name: Text) -> Bool {

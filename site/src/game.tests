@@ -63,7 +63,8 @@ test "a stray stays until the next is asked for, which starts afresh" {
   tab.click("Leave it")
   expect tab.texts(css(".story h2")) == ["Bombotitan"] and tab.count(css(".cell .trunk")) == 6
   expect tab.has_text(css(".verdict"), "Honk to call it closer.")
-  expect tab.stored(:unsent, "progress") == `{"last_open":8,"stray_number":2,"work":{},"shown_strays":[]}`
+  expect tab.stored(:unsent, "progress")
+    == `{"last_open":8,"stray_number":2,"work":{},"shown_strays":[]}`
 }
 
 test "a stray that another tab calls up hasn't heard the honk that was made at the last one" {
@@ -100,11 +101,14 @@ test "no button loses a stray's tubes without a question or an Undo" {
   set_time_limit(3m)
   tab = open_stray_with_work()
   pieces = css(".cell .trunk")
-  groups = [".history", ".tools", ".calls", "header", ".levels", ".verdict"]
-  expect groups.sum(group => tab.count(css("{group} > button"))) == tab.count(css("button"))
+  groups = [".history", ".tools", ".calls", "header", ".levels", ".verdict", ".story form"]
+
+  // The one that's left over is the phone's copy of Go, which is hidden here.
+  expect groups.sum(group => tab.count(css("{group} > button"))) == tab.count(css("button")) - 1
   for group in groups {
     for place in 1..=tab.count(css("{group} > button")) {
       button = css("{group} > button:nth-of-type({place})")
+      if group == ".story form" { tab.type("Stray number", "42") }
       if tab.is_enabled(button) { tab.click(button) }
       tab.press("escape")
       if group == ".levels" { tab.click("Cornusaurus") }

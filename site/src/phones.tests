@@ -1,6 +1,6 @@
 // What a phone shows without scrolling.
 import test_tabs { BoundingBox, BrowserTab, becomes_true, css, open_tab, wait }
-import ./player { drag, show_step, solve }
+import ./player { drag, go_to, show_step, solve }
 
 with test_tabs
 
@@ -121,4 +121,39 @@ test "a short screen still has the story, and every control" {
   }
 
   expect tab.is_visible("Back to the valley")
+}
+
+test "the stray's field and its message can be scrolled to, and Go comes back to the crest" {
+  set_time_limit(2m)
+  (width, height) = sizes[each(0..3)]
+  window = BoundingBox { x: 0.0, y: 0.0, width: F64(width), height: F64(height) }
+  tab = open_tab("/")
+  tab.resize(width, height)
+  tab.click("Cornusaurus")
+  go_to(tab, "0")
+  expect tab.is_visible("Enter a number from 1 to 9999")
+  boxes = ["Stray number", "Go", css("#refusal")].map(part => tab.bounding_box(part))
+  expect boxes.all(box => is_inside(box, window))
+  expect_apart(boxes)
+  go_to(tab, "42")
+  expect tab.texts(css("h2")) == ["Tubatitan"]
+  expect_all_in_view(tab, width, height)
+
+  tab.click(css("#cell_0_0"))
+  go_to(tab, "9999")
+  tab.click("Leave it")
+  expect tab.texts(css("h2")) == ["Trombarhinus"]
+  expect_all_in_view(tab, width, height)
+}
+
+test "the field keeps its text and the focus when a keyboard shortens the window" {
+  set_time_limit(2m)
+  tab = open_tab("/")
+  tab.resize(390, 800)
+  tab.click("Cornusaurus")
+  tab.type("Stray number", "4")
+  tab.resize(390, 450)
+  tab.press("2")
+  tab.press("enter")
+  expect tab.texts(css("h2")) == ["Tubatitan"]
 }

@@ -51,3 +51,8 @@ pub fn follow_steps(tab: BrowserTab) -> Int {
 
   count
 }
+
+pub fn go_to(tab: BrowserTab, typed: Str) {
+  tab.type("Stray number", typed)
+  tab.click("Go")
+}

@@ -1,0 +1,188 @@
+import test_tabs { BrowserTab, css, open_tab, role }
+import ../player { drag, go_to, show_step, solve, tubes }
+
+with test_tabs
+
+const refusal = "Enter a number from 1 to 9999"
+const unheard = "The herd is 100 paces away. Honk to call it closer."
+
+fn open_stray() -> BrowserTab {
+  tab = open_tab("/")
+  tab.click("Cornusaurus")
+  tab
+}
+
+// As in "Stray no. 2: Bombotitan, 10 units, ×2 ×6".
+fn on_show(tab: BrowserTab) -> Text {
+  number = tab.texts(css(".story > p"))[0].cut(',').0
+  name = tab.texts(css(".story h2"))[0]
+  muffled = tab.texts(css(".hush + .name")).join(" ")
+  "{number}: {name}, {tab.count(css(".herd i"))} units, {muffled}"
+}
+
+// What each cell says that it holds.
+fn cells(tab: BrowserTab) -> List<Text?> {
+  List.filled_by(25, at => tab.attribute(css(".cell:nth-child({at + 1} of .cell)"), "aria-label"))
+}
+
+fn turn_fossil(tab: BrowserTab) { tab.click(css(".cell:nth-child(1 of .fossil)")) }
+
+fn advice(tab: BrowserTab) -> Text { tab.texts(css(".verdict p"))[0] }
+
+fn win_stray_42(tab: BrowserTab) {
+  drag(tab, 0, 0, "nw ne ne e sw sw se e e")
+  drag(tab, 1, -3, "nw w se sw w")
+  drag(tab, 1, -1, "e e nw")
+  tab.click("Honk!")
+  expect tab.is_visible("The herd knows you!")
+}
+
+test "the field is there just while a stray is on show" {
+  tab = open_stray()
+  expect tab.is_visible(role(:field, "Stray number")) and tab.is_visible(role(:button, "Go"))
+  tab.click("Parasaurolophus")
+  expect not tab.is_visible("Stray number") and not tab.is_visible("Go")
+}
+
+test "Go opens a stray without a question, a reload keeps it, and Next goes on from it" {
+  set_time_limit(2m)
+  tab = open_stray()
+  go_to(tab, "42")
+  expect not tab.is_visible(role(:dialog)) and tab.is_focused(css(".verdict"))
+  expect on_show(tab) == "Stray no. 42: Tubatitan, 10 units, ×2 ×3 ×6"
+  tab.reload()
+  expect on_show(tab) == "Stray no. 42: Tubatitan, 10 units, ×2 ×3 ×6"
+  tab.click("Next dinosaur")
+  expect on_show(tab) == "Stray no. 43: Cornufrons, 16 units, ×3 ×8"
+}
+
+test "Go asks before it leaves a turned fossil, which a stray of the same name doesn't get" {
+  set_time_limit(2m)
+  tab = open_stray()
+  go_to(tab, "42")
+  untouched_42 = cells(tab)
+  tab.type("Stray number", " 007 ")
+  tab.press("enter")
+  expect on_show(tab) == "Stray no. 7: Tubatitan, 14 units, ×3 ×7"
+  untouched = cells(tab)
+  turn_fossil(tab)
+  turned = cells(tab)
+  go_to(tab, "42")
+  expect tab.has_text(role(:dialog), "Leave Tubatitan behind?")
+  tab.click("Keep trying")
+  expect on_show(tab).starts_with("Stray no. 7:") and cells(tab) == turned and turned != untouched
+  tab.click("Undo")
+  expect cells(tab) == untouched
+
+  tab.click("Redo")
+  go_to(tab, "42")
+  tab.click("Leave it")
+  expect on_show(tab).starts_with("Stray no. 42:") and cells(tab) == untouched_42
+  expect tab.is_disabled("Undo") and tab.is_disabled("Redo") and tab.is_focused(css(".verdict"))
+}
+
+test "going to the stray that's on show changes nothing, and asks nothing" {
+  set_time_limit(2m)
+  tab = open_stray()
+  untouched = cells(tab)
+  turn_fossil(tab)
+  show_step(tab)
+  (turned, hint) = (cells(tab), advice(tab))
+  go_to(tab, "1")
+  expect not tab.is_visible(role(:dialog)) and cells(tab) == turned and advice(tab) == hint
+  tab.click("Undo")
+  expect cells(tab) == untouched and turned != untouched
+}
+
+test "anything but a number from 1 to 9999 is refused aloud, and nothing else changes" {
+  set_time_limit(2m)
+  tab = open_stray()
+  turn_fossil(tab)
+  (before, saved) = (cells(tab), tab.stored(:unsent, "progress"))
+  for typed in ["", "0", "10000", "-3", "2.5", "1e2", "4 2", "him"] {
+    go_to(tab, typed)
+    expect tab.texts(css(".stray-form [role=alert]")) == [refusal]
+    expect tab.attribute(role(:field, "Stray number"), "aria-invalid") == "true"
+    expect on_show(tab).starts_with("Stray no. 1:") and not tab.is_visible(role(:dialog))
+    expect tab.stored(:unsent, "progress") == saved and tab.is_enabled("Undo")
+    go_to(tab, "1")
+    expect not tab.is_visible(refusal)
+  }
+
+  expect cells(tab) == before
+}
+
+test "typing in the field sets off no shortcut" {
+  set_time_limit(2m)
+  tab = open_stray()
+  turn_fossil(tab)
+  turn_fossil(tab)
+  tab.click("Undo")
+  before = cells(tab)
+  for key in ["h", "i", "m", "t", "l"] { tab.press_in("Stray number", key) }
+  expect tab.value("Stray number") == "himtl"
+  for key in ["ctrl+z", "ctrl+shift+z"] {
+    tab.press(key)
+    expect cells(tab) == before
+  }
+
+  expect advice(tab) == unheard and tab.attribute("Mute", "aria-pressed") == "false"
+  expect tab.attribute("Carve", "aria-pressed") == "true"
+}
+
+test "Next goes on past 9999, and Go comes back down" {
+  set_time_limit(2m)
+  tab = open_stray()
+  go_to(tab, "9999")
+  expect on_show(tab) == "Stray no. 9999: Trombarhinus, 16 units, ×3 ×8"
+  tab.click("Next dinosaur")
+  expect on_show(tab).starts_with("Stray no. 10000: Klaxolophus,")
+  go_to(tab, "2")
+  expect on_show(tab) == "Stray no. 2: Bombotitan, 10 units, ×2 ×6"
+}
+
+test "Go and Next give the same stray" {
+  set_time_limit(2m)
+  (by_next, by_go) = (open_stray(), open_tab("/", browser: "another"))
+  by_go.click("Cornusaurus")
+  go_to(by_go, "40")
+  for number in 2..=4 {
+    by_next.click("Next dinosaur")
+    go_to(by_go, "{number}")
+    expect on_show(by_go) == on_show(by_next) and cells(by_go) == cells(by_next)
+  }
+}
+
+test "a stray that's opened again has lost its tubes and its win, and the dinosaurs keep theirs" {
+  set_time_limit(2m)
+  tab = open_tab("/")
+  solve(tab, "Hatchling")
+  tab.click("Honk!")
+  tab.click("Velafrons")
+  drag(tab, 0, 0, "e e e")
+  tab.click("Cornusaurus")
+  go_to(tab, "42")
+  untouched = cells(tab)
+  win_stray_42(tab)
+  go_to(tab, "7")
+  expect on_show(tab).starts_with("Stray no. 7:") and not tab.is_visible(role(:dialog))
+  go_to(tab, "42")
+  expect cells(tab) == untouched and advice(tab) == unheard and tab.count(css(".won")) == 1
+  tab.click("Hatchling (reunited)")
+  expect tubes(tab, "passage") == 5
+  tab.click("Velafrons")
+  expect tubes(tab, "passage") == 4
+}
+
+test "going away and back doesn't erase a stray's help, or pass it to one of the same name" {
+  set_time_limit(2m)
+  (helped, mark) = each(("42", "Tubatitan (reunited with help)"), ("7", "Tubatitan (reunited)"))
+  tab = open_stray()
+  go_to(tab, helped)
+  show_step(tab)
+  go_to(tab, "41")
+  tab.reload()
+  go_to(tab, "42")
+  win_stray_42(tab)
+  expect tab.is_visible(role(:tab, mark))
+}
