@@ -150,8 +150,10 @@ pub fn sound_honk() {
   end_gesture()
   put_hint_away()
   attempt = Attempt { level: @level, honk: @honk }
-  @last_attempt = attempt
+
+  // The win is saved first, since a save can run follow_other_tab, which looks for it.
   @saved.change(it => it.hear(attempt.level, attempt.honk))
+  @last_attempt = attempt
   calls.exchange(@honk, @level.call)
 }
 
@@ -236,8 +238,13 @@ fn keep(changed: Layout) {
 
 // If the other tab changed this crest, finishing a gesture or undoing a step would wipe that out.
 fn follow_other_tab() {
+  // A stray that's opened again hasn't heard the honk from its last visit. If this tab slept
+  // through the trip, only the lost win shows that there was one.
+  is_other_herd = @kept.crest != @known.crest
+  if is_other_herd or (@is_accepted and not is_won(@level)) { @last_attempt = none }
+
   if @kept == @known { return }
-  if @kept.crest != @known.crest { calls.drop_answer() }
+  if is_other_herd { calls.drop_answer() }
   @known = @kept
   @gesture = none
   @history.clear()

@@ -37,7 +37,9 @@ pub view StrayForm() {
     </label>
     <button>"Go"</button>
     if @refusals > 0 {
-      <p id="refusal" key={@refusals} role="alert">"Enter a number from 1 to {stray_number.highest}"</p>
+      <p id="refusal" key={@refusals} role="alert">
+        "Enter a number from 1 to {stray_number.highest}"
+      </p>
     }
   </form>
 }

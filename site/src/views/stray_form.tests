@@ -29,10 +29,14 @@ fn turn_fossil(tab: BrowserTab) { tab.click(css(".cell:nth-child(1 of .fossil)")
 
 fn advice(tab: BrowserTab) -> Text { tab.texts(css(".verdict p"))[0] }
 
-fn win_stray_42(tab: BrowserTab) {
+fn carve_stray_42(tab: BrowserTab) {
   drag(tab, 0, 0, "nw ne ne e sw sw se e e")
   drag(tab, 1, -3, "nw w se sw w")
   drag(tab, 1, -1, "e e nw")
+}
+
+fn win_stray_42(tab: BrowserTab) {
+  carve_stray_42(tab)
   tab.click("Honk!")
   expect tab.is_visible("The herd knows you!")
 }
@@ -185,4 +189,78 @@ test "going away and back doesn't erase a stray's help, or pass it to one of the
   go_to(tab, "42")
   win_stray_42(tab)
   expect tab.is_visible(role(:tab, mark))
+}
+
+test "another tab follows Go, and drops its Undo and its hint even for a stray of the same name" {
+  set_time_limit(2m)
+  (typed, shown) = each(
+    ("20", "Stray no. 20: Kazoolophus, 14 units, ×2 ×5 ×7"),
+    ("36", "Stray no. 36: Cornusaurus,"),
+  )
+
+  (first, second) = (open_stray(), open_tab("/"))
+  turn_fossil(second)
+  second.click("Undo")
+  show_step(second)
+  go_to(first, typed)
+  expect on_show(first).starts_with(shown) and on_show(second) == on_show(first)
+  expect advice(second) == unheard and second.is_disabled("Redo") and cells(second) == cells(first)
+}
+
+test "a stray that another tab leaves and opens again hasn't heard this tab's honk" {
+  set_time_limit(2m)
+  (first, second) = (open_stray(), open_tab("/"))
+  go_to(first, "42")
+  if each(true, false) { win_stray_42(first) } else { first.click("Honk!") }
+  go_to(second, "7")
+  if second.is_visible("Leave it") { second.click("Leave it") }
+  go_to(second, "42")
+  expect on_show(first).starts_with("Stray no. 42:") and advice(first) == unheard
+}
+
+test "a tab that slept while another left its stray and came back doesn't show the lost win" {
+  set_time_limit(2m)
+  tab = open_stray()
+  go_to(tab, "42")
+  win_stray_42(tab)
+  tab.store(:unsent, "progress", `{"last_open":8,"stray_number":42}`)
+  expect advice(tab) == unheard and tab.count(css(".won")) == 0
+}
+
+test "a winning honk counts though another tab has only just saved something else" {
+  set_time_limit(2m)
+  tab = open_stray()
+  go_to(tab, "42")
+  carve_stray_42(tab)
+  saved = tab.stored(:unsent, "progress") else panic("the tubes are saved")
+  tab.store(:unsent, "progress", saved.replace(`"last_open":8`, `"last_open":0`), is_heard: false)
+  tab.click("Honk!")
+  expect tab.is_visible("The herd knows you!")
+  open_tab("/").click("Velafrons")
+  expect tab.is_visible("The herd knows you!")
+}
+
+test "a tab that hasn't yet heard of a Go doesn't put its tubes on a stray of the same name" {
+  set_time_limit(2m)
+  tab = open_stray()
+  go_to(tab, "42")
+  untouched = cells(tab)
+  go_to(tab, "7")
+  tab.store(:unsent, "progress", `{"last_open":8,"stray_number":42}`, is_heard: false)
+  turn_fossil(tab)
+  expect on_show(tab).starts_with("Stray no. 42:") and cells(tab) == untouched
+  expect tab.is_disabled("Undo")
+}
+
+test "agreeing to leave one stray for a number doesn't throw away one that another tab has begun" {
+  set_time_limit(2m)
+  (first, second) = (open_stray(), open_tab("/"))
+  turn_fossil(first)
+  go_to(first, "42")
+  go_to(second, "36")
+  second.click("Leave it")
+  turn_fossil(second)
+  turned = cells(second)
+  first.click("Leave it")
+  expect on_show(first).starts_with("Stray no. 36:") and cells(first) == turned
 }

@@ -41,7 +41,7 @@ pub view Valley() {
     <g class="scene">
       <Scenery/>
       <g
-        key={game.level.name}
+        key={(game.level.name, game.level.stray_number)}
         class="herd"
         class.stirred={calls.caller != :nobody and game.heard != :nothing}
         class.glad={game.is_accepted}
