@@ -4,6 +4,7 @@ import widgets/shortcuts
 import ../keys
 import ../rules/airway { Role }
 import ../rules/hex { Side }
+import ../rules/stray_number
 import ./tube { SampleTube }
 
 pub view Help(on.close) {
@@ -45,6 +46,15 @@ pub view Help(on.close) {
     <p>
       "Just asking is free. If you see a step before a herd’s first win, it’s won with help, and gets a "
       "light bulb in the row of dinosaurs instead of a check mark."
+    </p>
+    <h3>"Strays"</h3>
+    <p>
+      "The last dinosaur in the row is a stray, and its number always gives the same puzzle. Type a "
+      <strong>"Stray number"</strong>
+      " from 1 to {stray_number.highest} and press "
+      <strong>"Go"</strong>
+      " to open that one. Only one stray’s tubes and win are kept, but a step that you’ve seen still "
+      "counts as help if you come back."
     </p>
     <h3>"Keys"</h3>
     <p>"Tab to the crest, and move with the arrows. Enter taps a cell, and Delete empties it."</p>

@@ -264,3 +264,9 @@ test "agreeing to leave one stray for a number doesn't throw away one that anoth
   first.click("Leave it")
   expect on_show(first).starts_with("Stray no. 36:") and cells(first) == turned
 }
+
+test "the guide explains the field" {
+  tab = open_tab("/")
+  tab.click("How to play")
+  expect tab.has_text(role(:dialog), "Type a Stray number from 1 to 9999 and press Go")
+}
