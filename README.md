@@ -6,7 +6,7 @@ A puzzle that honks. Fit tubes inside a duck-billed dinosaur's crest, from throa
     stet test --scripts    # needs Node 22.15 or later, and Chromium
     stet prove
 
-**Drag** through the crest to carve a tube, **tap** a piece to turn it, or place pieces from the tray. Then press **Honk!** If you're stuck, **Hint** builds on the tubes that you have. It works with a mouse, a finger or the keyboard, and the **?** button has the rest. Your work is saved in the browser.
+**Drag** through the crest to carve a tube, **tap** a piece to turn it, or place pieces from the tray. Then press **Honk!** If you're stuck, **Hint** builds on the tubes that you have. **Go** opens a stray by its number. It works with a mouse, a finger or the keyboard, and the **?** button has the rest. Your work is saved in the browser.
 
 It's written in Stet, whose pages are experimental. It has only been tried in Chromium.
 
@@ -75,11 +75,12 @@ These hold for every layout, for calls that return. Those about hertz, paces and
 - There's a voice just when the air reaches the nostril, and an overtone is muffled just when it's within a third of passage ÷ dead end, or of an odd multiple of that, for one of the dead ends.
 - A longer passage has a lower pitch in hertz, whatever its route and its dead ends.
 - The herd accepts a voice just when its length and muffled overtones are the call's.
-- The record of wins gains a herd just when it's given a voice that matches that herd's call. No other change to it adds a win, and none takes one from the eight dinosaurs. A new stray starts with no win, no help and no saved pieces.
-- Keeping a crest records just its pieces, and changes no other crest's. Nothing else in the record changes the pieces of the eight dinosaurs. Writing the record to the browser and rebuilding a crest from it are only tested.
+- The record of wins gains a herd just when it's given a voice that matches that herd's call, unless it's for a stray that has since been replaced. No other change to it adds a win, and none takes one from the eight dinosaurs. Whatever number the stray changes to, it starts with no win and no saved pieces.
+- Keeping a crest records just its pieces, and changes no other crest's. For a stray that has since been replaced, it changes nothing. Nothing else in the record changes the pieces of the eight dinosaurs. Writing the record to the browser and rebuilding a crest from it are only tested.
 - A voice that's better in one way and worse in none has fewer faults. Fewer faults put the herd fewer paces away, and give its answer more volume and less echo. Any voice brings it closer than a puff does, and only a match brings it all the way.
 - A hint says to honk just when the herd would accept the crest, and otherwise has a step. A step changes no cell but its own. If the hint says that one change would do it, its step gives a match. If it says that everything fits, its step keeps every join that the air reaches. If it marks cells, each keeps a join that it had. That the search's answers have the joins that were asked for, and that the herd accepts them, is checked on every call.
-- The record gains help for a herd just when it's told of a step before that herd is won. Nothing but a new stray takes help away, and that takes none from the eight dinosaurs. A win's mark never changes while the win is kept, and recording a step changes no pieces and no wins.
+- The record gains help for one of the eight dinosaurs, or for the kept stray, just when it's told of a step before that herd is won. It never forgets a stray's number once it's told of a step for it, and a stray opens with help just if its number is on record. Nothing but a change of stray takes help away, and that takes none from the eight dinosaurs. A win's mark never changes while the win is kept, and recording a step changes no pieces and no wins.
+- Typed text gives a stray's number just when, without the spaces around it, it's digits whose value is from 1 to 9999. The number is that value.
 - No piece is ever outside the crest, and no fossil in it is lost or reshaped.
 
 The proofs stop at these values. None says what the page passes to the rules, what it draws, or how it sounds.
@@ -98,7 +99,10 @@ The proofs stop at these values. None says what the page passes to the rules, wh
 - That Do it reaches a match within twice the crest's cells, and keeps a marked run joined from the throat. Tests follow the steps from random layouts of the dinosaurs and of any stray, and from the untouched crests of the first 200. The search isn't proved to end, or a stray to have an answer without a loop.
 - That the same layout gets the same hint, and within a second. test/hint_time.mjs times the two slowest layouts that are known, which take about 0.2 s in Chromium.
 - That a hint leaves the crest and the herd alone until Do it, and goes away when it should. After every event of a page test, a `tested claim` checks that a step on show has been recorded as help, unless its herd was won before.
-- What a phone shows at once, for each dinosaur and the first stray. That's measured in a desktop Chromium's window, and not on a phone.
+- That Go and Next give the same stray for a number, that Go asks when Next would, and that other tabs follow. Both run the same code. Tests also leave a stray and come back, in this tab or another, and go between strays of the same name. test/namesake.mjs checks that such a herd starts far off.
+- That the field refuses in an alert, and keeps its keys from the shortcuts. Nobody has listened to it in a screen reader.
+- That all nine pictures in the row are whole, at eleven widths from 320 to 1920.
+- What a phone shows at once, for each dinosaur and three strays, and that the field can be reached. That's measured in a desktop Chromium's window, and not on a phone.
 - The rest of carving, undo, the keys, the chart, the herd's advice, and that the page fits windows of any shape.
 
 ## The code
@@ -110,4 +114,4 @@ The proofs stop at these values. None says what the page passes to the rules, wh
 | game.stet, calls.stet, keys.stet | The state of play |
 | views/ | The drawings and controls |
 
-It uses Stet's look, tabs, dialog, tooltips, shortcuts, icons and extra/undo. It leaves out toasts, since the herd's advice and a hint have to stay in view while you work.
+It uses Stet's look, tabs, dialog, tooltips, shortcuts, icons and extra/undo. It leaves out toasts, since the herd's advice and a hint have to stay in view while you work, and the stray field's message belongs beside it.
