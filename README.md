@@ -68,22 +68,45 @@ These must always hold:
 
 ## What's proved
 
-These hold for every layout, for calls that return. Those about hertz, paces and volume are for passages of up to a million units.
+The proofs are about the rules, and not the page. What the page passes to them, draws, plays and keeps in the browser is only tested. They don't show that a search ends, or ends without an error. Those about hertz, paces and volume are for passages of up to a million units.
 
-- Air is traced by the fewest steps, to every cell that it can reach and to no others.
-- Two layouts have the same length and muffled overtones if they differ only in cells that the throat's air reaches in neither. So do the same pieces laid in any order.
-- There's a voice just when the air reaches the nostril, and an overtone is muffled just when it's within a third of passage ÷ dead end, or of an odd multiple of that, for one of the dead ends.
-- A longer passage has a lower pitch in hertz, whatever its route and its dead ends.
-- The herd accepts a voice just when its length and muffled overtones are the call's.
-- The record of wins gains a herd just when it's given a voice that matches that herd's call, unless it's for a stray that has since been replaced. No other change to it adds a win, and none takes one from the eight dinosaurs. Whatever number the stray changes to, it starts with no win and no saved pieces.
-- Keeping a crest records just its pieces, and changes no other crest's. For a stray that has since been replaced, it changes nothing. Nothing else in the record changes the pieces of the eight dinosaurs. Writing the record to the browser and rebuilding a crest from it are only tested.
-- A voice that's better in one way and worse in none has fewer faults. Fewer faults put the herd fewer paces away, and give its answer more volume and less echo. Any voice brings it closer than a puff does, and only a match brings it all the way.
-- A hint says to honk just when the herd would accept the crest, and otherwise has a step. A step changes no cell but its own. If the hint says that one change would do it, its step gives a match. If it says that everything fits, its step keeps every join that the air reaches. If it marks cells, each keeps a join that it had. That the search's answers have the joins that were asked for, and that the herd accepts them, is checked on every call.
-- The record gains help for one of the eight dinosaurs, or for the kept stray, just when it's told of a step before that herd is won. It never forgets a stray's number once it's told of a step for it, and a stray opens with help just if its number is on record. Nothing but a change of stray takes help away, and that takes none from the eight dinosaurs. A win's mark never changes while the win is kept, and recording a step changes no pieces and no wins.
-- Typed text gives a stray's number just when, without the spaces around it, it's digits whose value is from 1 to 9999. The number is that value.
-- No piece is ever outside the crest, and no fossil in it is lost or reshaped.
+**The honk**
 
-The proofs stop at these values. None says what the page passes to the rules, what it draws, or how it sounds.
+- No piece is ever outside the crest, and no fossil is lost or reshaped.
+- Air reaches every cell that's connected to the throat and no other, by the shortest way.
+- The same pieces give the same length and muffled overtones, in whatever order they were laid. Pieces that get no air make no difference.
+- A honk is a puff just when the air doesn't reach the nostril.
+- An overtone is muffled just when, for some dead end, it's within a third of passage ÷ dead end, or of 3, 5, 7… times that.
+- A longer passage has a lower pitch, whatever its route and its dead ends.
+
+**The herd**
+
+- It accepts a honk just when the length and the muffled overtones are its own.
+- A honk that's better in one way and worse in none has fewer faults. With fewer faults the herd stands closer, and its answer is louder and has less echo.
+- Any honk brings it closer than a puff does, and only a match brings it all the way.
+
+**Hints**
+
+- A hint says to honk just when the herd would accept the crest. Any other hint has a step, which changes at most one cell.
+- If it says that one change would do it, its step makes the crest match.
+- If it says that everything fits, its step keeps every join that the air reaches. If it marks a route, each marked cell keeps at least one of its joins. Both rest on a check that's made for every such hint: Hint stops with an error if the answer that it found lacks those joins, or isn't a match.
+
+That the hint is the right one of the four, that the whole marked route stays joined, and that the steps end in a match are only tested.
+
+**Saved work**
+
+- A matching honk wins its herd, and nothing else does. None of the eight dinosaurs ever loses its win.
+- Saving a crest keeps exactly its pieces, and leaves every other crest alone. Nothing else changes the pieces of the eight dinosaurs.
+- Changing the stray leaves the eight dinosaurs' pieces, wins and help alone. The stray that opens has no win and no saved pieces.
+- A step counts as help just when it's shown before its herd is won. A win's mark never changes while the win is kept, and showing a step changes no pieces and no wins.
+- Once a step is shown for a stray, its number is remembered for good. A stray opens with help just if its number is remembered. There's no other way to get help, and only a change of stray takes any away.
+- A honk, a step or a crest that comes late from another tab, for a stray of another number, gives the kept stray no win, help or pieces.
+
+These are about the changes that the game makes to its save. A damaged save, or two tabs that save at once, can still lose work. That each stray is saved under its own name and number is only tested.
+
+**The Stray number field**
+
+- Text counts as a number just when, without the spaces around it, it's all digits and their value is from 1 to 9999. That value is the number that's read.
 
 ## What's only tested
 
@@ -93,7 +116,7 @@ The proofs stop at these values. None says what the page passes to the rules, wh
 - The samples. Tests measure their pitch at every length from 4 to 40, and every choice of muffled overtones at two lengths. They check which samples and volumes the page sends to its speaker, and that two right routes give the herd's own samples.
 - What the browser plays. test/listen.mjs plays one dinosaur in Chromium and records its Web Audio output. It checks the pitch, overtones, side and length of each call, that the herd gets louder, and that Mute is silent. It stops short of the sound card, and can't say whether a honk is pleasant.
 - That each of the eight dinosaurs can be won with the pointer, and by taps alone. That each of the first 150 strays has an answer, and is the same puzzle that it always was, since a save has only its number. The search that invents a stray checks its call each time, and isn't proved to end.
-- That work isn't lost. Tests press every button on a stray, and play in two tabs at once. test/crash.mjs kills Chromium three seconds after a win. If two tabs save within a few milliseconds of each other, one change can still be lost.
+- That work isn't lost, and that a crest is rebuilt from its save. Tests press every button on a stray, and play in two tabs at once. test/crash.mjs kills Chromium three seconds after a win. If two tabs save within a few milliseconds of each other, one change can still be lost.
 - That carving doesn't block a passage, which is checked at each step of a drag. Tests tap every empty cell along an answer to each dinosaur, and drag at random.
 - That a hint is the first of the four that's true, and that its run is the longest. Tests compare hints with a plain model that lists every answer, in the three smallest crests and in small ones with random fossils.
 - That Do it reaches a match within twice the crest's cells, and keeps a marked run joined from the throat. Tests follow the steps from random layouts of the dinosaurs and of any stray, and from the untouched crests of the first 200. The search isn't proved to end, or a stray to have an answer without a loop.
@@ -103,7 +126,7 @@ The proofs stop at these values. None says what the page passes to the rules, wh
 - That the field refuses in an alert, and keeps its keys from the shortcuts. Nobody has listened to it in a screen reader.
 - That all nine pictures in the row are whole, at eleven widths from 320 to 1920.
 - What a phone shows at once, for each dinosaur and three strays, and that the field can be reached. That's measured in a desktop Chromium's window, and not on a phone.
-- The rest of carving, undo, the keys, the chart, the herd's advice, and that the page fits windows of any shape.
+- The rest of carving, undo, the keys, the chart, the herd's advice, and that the page fits windows of several shapes. A small phone that's held sideways can stick with no control in reach, as REVIEWS.md says.
 
 ## The code
 
