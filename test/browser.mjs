@@ -1,4 +1,4 @@
-// Opens the built site in Chromium, and works it with a real mouse.
+// Opens the built site in Chromium, and works it with a real mouse or finger.
 import { spawn } from "node:child_process"
 import { once } from "node:events"
 import { mkdtemp, readFile, rm } from "node:fs/promises"
@@ -113,6 +113,26 @@ async function openTab(call, address) {
     await mouse("mouseReleased", points.at(-1))
   }
 
+  // Makes the window a touch screen of this size.
+  async function resize(width, height, deviceScaleFactor = 1) {
+    await send("Emulation.setTouchEmulationEnabled", { enabled: true })
+    await send("Emulation.setDeviceMetricsOverride", { width, height, deviceScaleFactor, mobile: true })
+    await run(comeToRest)
+  }
+
+  // Slides a finger through the points. Unless it rests at the last, the page coasts on.
+  async function slide(points, { milliseconds = 250, rest = 500 } = {}) {
+    const start = Date.now()
+    const touch = (type, touchPoints, at) =>
+      send("Input.dispatchTouchEvent", { type, touchPoints, timestamp: (start + at) / 1000 })
+    for (const [at, point] of points.entries()) {
+      await touch(at ? "touchMove" : "touchStart", [point], (milliseconds * at) / (points.length - 1))
+    }
+
+    await touch("touchEnd", [], milliseconds + rest)
+    await run(comeToRest)
+  }
+
   async function load() {
     await send("Page.navigate", { url: address })
     await run(middleOf, "main")
@@ -123,7 +143,7 @@ async function openTab(call, address) {
   await send("Page.setBypassCSP", { enabled: true })
   await load()
   const collectGarbage = () => send("HeapProfiler.collectGarbage")
-  return { run, drag, click: drag, reload: load, collectGarbage }
+  return { run, drag, click: drag, resize, slide, reload: load, collectGarbage }
 }
 
 // Waits for an element to be drawn.
@@ -132,4 +152,12 @@ async function middleOf(selector) {
   while (!document.querySelector(selector))
   const { x, y, width, height } = document.querySelector(selector).getBoundingClientRect()
   return { x: x + width / 2, y: y + height / 2 }
+}
+
+// Waits until the page has stopped scrolling.
+async function comeToRest() {
+  for (let stillFrames = 0, last; stillFrames < 4; last = scrollY) {
+    await new Promise(requestAnimationFrame)
+    stillFrames = scrollY === last ? stillFrames + 1 : 0
+  }
 }
