@@ -117,7 +117,18 @@ async function openTab(call, address) {
   async function resize(width, height, deviceScaleFactor = 1) {
     await send("Emulation.setTouchEmulationEnabled", { enabled: true })
     await send("Emulation.setDeviceMetricsOverride", { width, height, deviceScaleFactor, mobile: true })
+    while ((await run(() => `${innerWidth} ${innerHeight}`)) !== `${width} ${height}`);
+  }
+
+  async function scrollTo(top) {
+    await run(y => window.scrollTo(0, y), top)
     await run(comeToRest)
+  }
+
+  // Sets what the page's media queries see, as in { "forced-colors": "active" }.
+  function prefer(settings) {
+    const features = Object.entries(settings).map(([name, value]) => ({ name, value }))
+    return send("Emulation.setEmulatedMedia", { features })
   }
 
   // Slides a finger through the points. Unless it rests at the last, the page coasts on.
@@ -143,7 +154,7 @@ async function openTab(call, address) {
   await send("Page.setBypassCSP", { enabled: true })
   await load()
   const collectGarbage = () => send("HeapProfiler.collectGarbage")
-  return { run, drag, click: drag, resize, slide, reload: load, collectGarbage }
+  return { run, drag, click: drag, resize, scrollTo, prefer, slide, reload: load, collectGarbage }
 }
 
 // Waits for an element to be drawn.
@@ -156,7 +167,7 @@ async function middleOf(selector) {
 
 // Waits until the page has stopped scrolling.
 async function comeToRest() {
-  for (let stillFrames = 0, last; stillFrames < 4; last = scrollY) {
+  for (let stillFrames = 0, last; stillFrames < 3; last = scrollY) {
     await new Promise(requestAnimationFrame)
     stillFrames = scrollY === last ? stillFrames + 1 : 0
   }
