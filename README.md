@@ -27,6 +27,11 @@ It's written in Stet, whose pages are experimental. It has only been tried in Ch
 - Undo doesn't outlast a reload or a change of dinosaur, so Start over is final after either.
 - The tray has one Fork, which takes its shape from the neighbors that face it.
 - If a save can't be read, the game starts afresh without a word, or from an earlier version's save if there is one.
+- A finger's drag that starts on the dinosaur carves, and never scrolls. One that starts anywhere else scrolls, even on the sky around the crest. In a window of at least 320×260, wherever it's scrolled to, there's a patch 44 pixels square to scroll by.
+
+These must always hold:
+
+- With a finger alone, every control can be reached.
 
 The model is a toy based on quarter-wave tubes, and the calls are invented.
 
@@ -126,7 +131,8 @@ These are about the changes that the game makes to its save. A damaged save, or 
 - That the field refuses in an alert, and keeps its keys from the shortcuts. Nobody has listened to it in a screen reader.
 - That all nine pictures in the row are whole, at eleven widths from 320 to 1920.
 - What a phone shows at once, for each dinosaur and three strays, and that the field can be reached. That's measured in a desktop Chromium's window, and not on a phone.
-- The rest of carving, undo, the keys, the chart, the herd's advice, and that the page fits windows of several shapes. A small phone that's held sideways can stick with no control in reach, as REVIEWS.md says.
+- That a finger can always scroll. test/swipe.mjs looks for the patch from every place on the page, for each dinosaur and four strays, in twelve windows. In seven of those it swipes past every control and back, and carves. The touch screen is Chromium's emulated one.
+- The rest of carving, undo, the keys, the chart, the herd's advice, and that the page fits windows of several shapes.
 
 ## The code
 

@@ -1,4 +1,7 @@
-.board { display: block; overflow: visible; user-select: none; touch-action: none; }
+.board { display: block; overflow: visible; user-select: none; }
+
+/* A finger carves on the dinosaur, and scrolls on the sky, since the picture can fill a short window. */
+.dinosaur { touch-action: none; }
 
 .bone { fill: var(--bone); stroke: #0003; stroke-width: 5; paint-order: stroke; }
 .socket { fill: var(--socket); stroke: var(--socket); stroke-width: 5; stroke-linejoin: round; }

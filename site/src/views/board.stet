@@ -32,11 +32,14 @@ pub view Board() {
     on.pointercancel={pointer.cancel(event)}
     on.contextmenu={event.prevent_default()}
   >
-    <Neck/>
-    <Head crest={game.level.crest}/>
-    <path class="bone" d={geometry.outline_path(game.level.crest)}/>
-    for cell in game.level.crest.hollow key (cell.x, cell.y) { <Socket cell={cell}/> }
-    <Ducts/>
+    // The handler is for browsers that ignore `touch-action` on a part of a picture.
+    <g class="dinosaur" on.touchmove={event.prevent_default()}>
+      <Neck/>
+      <Head crest={game.level.crest}/>
+      <path class="bone" d={geometry.outline_path(game.level.crest)}/>
+      for cell in game.level.crest.hollow key (cell.x, cell.y) { <Socket cell={cell}/> }
+      <Ducts/>
+    </g>
     if game.step is some(step) { <Ghost step={step}/> }
     if @is_blowing and game.honk is not none { <SoundWaves key={calls.honk_count}/> }
   </svg>
