@@ -265,6 +265,54 @@ test "agreeing to leave one stray for a number doesn't throw away one that anoth
   expect on_show(first).starts_with("Stray no. 36:") and cells(first) == turned
 }
 
+fn carve_one_tube(tab: BrowserTab) { drag(tab, 0, 0, "e") }
+
+test "Go and Next ask about tubes that were carved after a win, until Undo takes them back" {
+  set_time_limit(2m)
+  tab = open_stray()
+  go_to(tab, "42")
+  win_stray_42(tab)
+  tab.click("Start over")
+  carve_one_tube(tab)
+  carved = cells(tab)
+  go_to(tab, "7")
+  tab.click("Keep trying")
+  tab.click("Next dinosaur")
+  tab.click("Keep trying")
+  expect on_show(tab).starts_with("Stray no. 42:") and cells(tab) == carved
+  expect tab.is_visible(role(:tab, "Tubatitan (reunited)"))
+
+  tab.click("Undo")
+  tab.click("Undo")
+  go_to(tab, "7")
+  expect on_show(tab).starts_with("Stray no. 7:") and not tab.is_visible(role(:dialog))
+}
+
+test "Next asks about tubes that another tab carved after this one's win" {
+  set_time_limit(2m)
+  (first, second) = (open_stray(), open_tab("/"))
+  go_to(first, "42")
+  win_stray_42(first)
+  second.click("Start over")
+  carve_one_tube(second)
+  first.click("Next dinosaur")
+  expect first.has_text(role(:dialog), "Leave Tubatitan behind?")
+}
+
+test "Next asks about another tab's tubes even if this tab hasn't yet heard of them" {
+  set_time_limit(2m)
+  tab = open_stray()
+  go_to(tab, "42")
+  carve_one_tube(tab)
+  (carved, saved) = (cells(tab), tab.stored(:unsent, "progress"))
+  tab.click("Start over")
+  if each(true, false) { win_stray_42(tab) }
+  tab.store(:unsent, "progress", saved, is_heard: false)
+  tab.click("Next dinosaur")
+  tab.click("Keep trying")
+  expect on_show(tab).starts_with("Stray no. 42:") and cells(tab) == carved
+}
+
 test "the guide explains the field" {
   tab = open_tab("/")
   tab.click("How to play")
