@@ -1,5 +1,5 @@
 import test_tabs { BrowserTab, css, open_tab, role }
-import ../player { drag, go_to, show_step, solve, tubes }
+import ../player { drag, go_to, show_step, solve, tap, tubes }
 
 with test_tabs
 
@@ -311,6 +311,61 @@ test "Next asks about another tab's tubes even if this tab hasn't yet heard of t
   tab.click("Next dinosaur")
   tab.click("Keep trying")
   expect on_show(tab).starts_with("Stray no. 42:") and cells(tab) == carved
+}
+
+type Move = turn | turn_half_way | start_over | undo | honk | other_tab | unheard_save | reload
+type Moves = List<Move> where it.size <= 6
+
+test "after any play, Go and Next ask just when there are tubes to lose" (
+  moves: Moves,
+  by_go: Bool,
+) {
+  set_time_limit(5m)
+  tab = open_stray()
+  go_to(tab, "42")
+  untouched = cells(tab)
+  carve_one_tube(tab)
+  (elsewhere, save_from_elsewhere) = (cells(tab), tab.stored(:unsent, "progress"))
+  tab.click("Undo")
+  win_stray_42(tab)
+
+  // The crests that may go without a question.
+  var spare: List<List<Text?>> = [untouched, cells(tab)], must_ask = false
+  for move in moves {
+    match move {
+      :turn => turn_fossil(tab)
+      :turn_half_way => tap(tab, 4, 0, times: 3)
+      :start_over => tab.click("Start over")
+      :undo => tab.press_in(css(".verdict"), "ctrl+z")
+      :honk => tab.click("Honk!")
+      :other_tab => turn_fossil(open_tab("/"))
+      :unheard_save => tab.store(:unsent, "progress", save_from_elsewhere, is_heard: false)
+      :reload => tab.reload()
+    }
+
+    if move is :honk | :reload {
+      spare = [untouched]
+      if tab.is_visible("The herd knows you!") { spare.push(cells(tab)) }
+    }
+
+    // That save has no win, so the herd has no longer just come.
+    if move == :unheard_save { spare = [untouched] }
+    crest = if move == :unheard_save { elsewhere } else { cells(tab) }
+    must_ask = not spare.has(crest)
+    if must_ask {
+      leave(tab, by_go)
+      tab.click("Keep trying")
+      expect cells(tab) == crest
+    }
+  }
+
+  leave(tab, by_go)
+  expect tab.is_visible(role(:dialog)) == must_ask
+  expect on_show(tab).starts_with("Stray no. 42:") == must_ask
+}
+
+fn leave(tab: BrowserTab, by_go: Bool) {
+  if by_go { go_to(tab, "7") } else { tab.click("Next dinosaur") }
 }
 
 test "the guide explains the field" {
