@@ -1,3 +1,4 @@
+import random
 import test_tabs { BrowserTab, css, open_tab, role }
 import ../player { drag, go_to, show_step, solve, tap, tubes }
 
@@ -313,24 +314,45 @@ test "Next asks about another tab's tubes even if this tab hasn't yet heard of t
   expect on_show(tab).starts_with("Stray no. 42:") and cells(tab) == carved
 }
 
-type Move = turn | turn_half_way | start_over | undo | honk | other_tab | unheard_save | reload
-type Moves = List<Move> where it.size <= 6
-
-test "after any play, Go and Next ask just when there are tubes to lose" (
-  moves: Moves,
-  by_go: Bool,
-) {
-  set_time_limit(5m)
+test "Next asks about tubes that couldn't be saved" {
+  set_time_limit(2m)
   tab = open_stray()
+  go_to(tab, "42")
+  tab.set_storage_full(true)
+  carve_one_tube(tab)
+  carved = cells(tab)
+  tab.click("Next dinosaur")
+  tab.click("Keep trying")
+  expect cells(tab) == carved
+}
+
+test "a straight that's turned half way round after a win is as it was, so Next doesn't ask" {
+  set_time_limit(2m)
+  tab = open_stray()
+  go_to(tab, "42")
+  win_stray_42(tab)
+  tap(tab, 4, 0, times: 3)
+  tab.click("Next dinosaur")
+  expect on_show(tab).starts_with("Stray no. 43:")
+}
+
+type Move = turn | turn_half_way | start_over | undo | honk | other_tab | unheard_save | reload
+
+// The seeds are fixed, since each run takes several seconds in a browser.
+test "after any play, Go and Next ask just when there are tubes to lose" {
+  set_time_limit(5m)
+  var chance = random.new(each(0..3))
+  (tab, other) = (open_stray(), open_tab("/"))
   go_to(tab, "42")
   untouched = cells(tab)
   carve_one_tube(tab)
   (elsewhere, save_from_elsewhere) = (cells(tab), tab.stored(:unsent, "progress"))
   tab.click("Undo")
   win_stray_42(tab)
+  won = cells(tab)
 
-  // The crests that may go without a question.
-  var spare: List<List<Text?>> = [untouched, cells(tab)], must_ask = false
+  var moves = copy Move.all, accepted: List<Text?>? = won
+  chance.shuffle(edit moves)
   for move in moves {
     match move {
       :turn => turn_fossil(tab)
@@ -338,34 +360,28 @@ test "after any play, Go and Next ask just when there are tubes to lose" (
       :start_over => tab.click("Start over")
       :undo => tab.press_in(css(".verdict"), "ctrl+z")
       :honk => tab.click("Honk!")
-      :other_tab => turn_fossil(open_tab("/"))
+      :other_tab => turn_fossil(other)
       :unheard_save => tab.store(:unsent, "progress", save_from_elsewhere, is_heard: false)
       :reload => tab.reload()
     }
 
-    if move is :honk | :reload {
-      spare = [untouched]
-      if tab.is_visible("The herd knows you!") { spare.push(cells(tab)) }
-    }
-
-    // That save has no win, so the herd has no longer just come.
-    if move == :unheard_save { spare = [untouched] }
     crest = if move == :unheard_save { elsewhere } else { cells(tab) }
-    must_ask = not spare.has(crest)
+    if move is :honk | :reload | :unheard_save { accepted = none }
+    if move == :honk and tab.is_visible("The herd knows you!") { accepted = crest }
+
+    if chance.below(2) == 0 { go_to(tab, "7") } else { tab.click("Next dinosaur") }
+    must_ask = crest != untouched and accepted != crest
+    expect tab.is_visible(role(:dialog)) == must_ask
     if must_ask {
-      leave(tab, by_go)
       tab.click("Keep trying")
       expect cells(tab) == crest
+    } else {
+      expect not on_show(tab).starts_with("Stray no. 42:")
+      go_to(tab, "42")
+      win_stray_42(tab)
+      accepted = won
     }
   }
-
-  leave(tab, by_go)
-  expect tab.is_visible(role(:dialog)) == must_ask
-  expect on_show(tab).starts_with("Stray no. 42:") == must_ask
-}
-
-fn leave(tab: BrowserTab, by_go: Bool) {
-  if by_go { go_to(tab, "7") } else { tab.click("Next dinosaur") }
 }
 
 test "the guide explains the field" {
