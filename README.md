@@ -10,10 +10,6 @@ A puzzle that honks. Fit tubes inside a duck-billed dinosaur's crest, from throa
 
 It's written in Stet, whose pages are experimental. It has only been tried in Chromium.
 
-## Open questions
-
-- **Should a stray that's opened again forget the steps that were shown for it?** The ticket for Go doesn't say. Here it doesn't forget, since a win may be marked unaided only if no step was shown for that herd before it. Otherwise a player could see the answer, go away and back, and get a check mark. The cost is that the save keeps the number of each such stray.
-
 ## The rules
 
 - Every piece is one unit long. Two pieces join where both are open, and bone stops up any other opening. A fossil can be turned, but not removed.
@@ -25,6 +21,7 @@ It's written in Stet, whose pages are experimental. It has only been tried in Ch
 - Carving turns a fossil to fit, but never so as to block a passage that works. It can turn one out of a dead end that's made of fossils.
 - A drag counts when it's let go, at a honk, or when a hint is asked for. Any other change to the crest meanwhile drops it. A change from another tab also clears Undo, if it's to the same crest.
 - Undo doesn't outlast a reload or a change of dinosaur, so Start over is final after either.
+- A reload opens the dinosaur that any tab chose last.
 - The tray has one Fork, which takes its shape from the neighbors that face it.
 - If a save can't be read, the game starts afresh without a word, or from an earlier version's save if there is one.
 - A finger's drag that starts on the dinosaur carves, and never scrolls. One that starts anywhere else scrolls, even on the sky around the crest. In a window of at least 320×260, wherever it's scrolled to, there's a patch 44 pixels square to scroll by.
@@ -37,15 +34,16 @@ The model is a toy based on quarter-wave tubes, and the calls are invented.
 
 ### Strays
 
-- Only one stray's tubes and win are kept. Next and Go erase them, and ask first unless its crest is untouched or its herd has just come. The stray that opens has an untouched crest, nothing to undo, and a herd that's 100 paces away and not won.
+- Only one stray's tubes and win are kept. Next and Go erase them, and ask first unless its crest is untouched, or its herd has just come and every piece is as it was at that honk. A change from another tab counts too, and a piece that's open the same way as before is as it was. The stray that opens has an untouched crest, nothing to undo, and a herd that's 100 paces away and not won.
 - While a stray is on show, **Go**, or Enter in the **Stray number** field, opens the stray with that number. Go with the number on show changes nothing, and doesn't ask.
 - The field takes a whole number from 1 to 9999, in the digits 0 to 9, and ignores leading zeros and spaces around it. For anything else it says "Enter a number from 1 to 9999", and nothing else changes. Typing in it sets off no shortcut.
-- Next goes on from the number on show, also past 9999. A reload stays on that stray, and other tabs follow it. If another tab opens a different stray while the question is up, Leave it leaves that one alone.
+- Next goes on from the number on show, also past 9999. Other tabs follow it, and a reload keeps its number. If another tab opens a different stray while the question is up, Leave it leaves that one alone.
 - The field is under the story, and on any phone it's below the controls. When Go opens a stray, the page goes back to its top, and the focus to the herd's advice.
 
 These must always hold:
 
 - A number gives the same crest, fossils and call, whether it's reached by Go or by Next.
+- Go and Next never erase tubes without asking, unless they're the very ones that the herd has just come for.
 - Go never changes the tubes or the wins of the eight dinosaurs.
 
 ### Hints
@@ -128,6 +126,7 @@ These are about the changes that the game makes to its save. A damaged save, or 
 - That the same layout gets the same hint, and within a second. test/hint_time.mjs times the two slowest layouts that are known, which take about 0.2 s in Chromium.
 - That a hint leaves the crest and the herd alone until Do it, and goes away when it should. After every event of a page test, a `tested claim` checks that a step on show has been recorded as help, unless its herd was won before.
 - That Go and Next give the same stray for a number, that Go asks when Next would, and that other tabs follow. Both run the same code. Tests also leave a stray and come back, in this tab or another, and go between strays of the same name. test/namesake.mjs checks that such a herd starts far off.
+- That Go and Next ask just when there are tubes to lose. A test draws random play after a win, with Undo, reloads, other tabs, and saves that this tab hasn't heard of.
 - That the field refuses in an alert, and keeps its keys from the shortcuts. Nobody has listened to it in a screen reader.
 - That all nine pictures in the row are whole, at eleven widths from 320 to 1920.
 - What a phone shows at once, for each dinosaur and three strays, and that the field can be reached. That's measured in a desktop Chromium's window, and not on a phone.

@@ -31,7 +31,7 @@ live saved =
   storage.slot("progress", @older_save, area: :unsent, on.outside_change: follow_other_tab())
 
 // Another tab can swap the stray that's on show, so a honk is kept with the herd that it was for.
-type Attempt { level: Level, honk: Voice? }
+type Attempt { level: Level, layout: Layout, honk: Voice? }
 
 var last_attempt: Attempt? = none
 
@@ -106,11 +106,20 @@ pub action open_next_level() {
 pub fn go_to_stray(number: u32) -> Bool {
   left = @stray_number
   if number == left { return false }
-  is_unfinished = @kept != Layout(@level.crest) and not @is_accepted
-  if is_unfinished and not await agrees_to_leave(@level.name) { return false }
+
+  // This tab may not yet have heard that another has changed the crest, or the stray.
+  @saved.read_again()
+  must_ask = @stray_number == left and has_tubes_to_lose()
+  if must_ask and not await agrees_to_leave(@level.name) { return false }
   @saved.change(it => it.replace_stray(left, number))
   enter(stray_index)
   true
+}
+
+// Any tubes count, except the very ones that the herd has just come for.
+fn has_tubes_to_lose() -> Bool {
+  if @is_accepted and @last_attempt is some(won) and @kept.looks_like(won.layout) { return false }
+  not @kept.looks_like(Layout(@level.crest))
 }
 
 fn agrees_to_leave(name: Text) -> Bool {
@@ -149,7 +158,7 @@ pub fn sound_honk() {
   // A drag that's under way is kept, since the herd is about to judge what it has carved.
   end_gesture()
   put_hint_away()
-  attempt = Attempt { level: @level, honk: @honk }
+  attempt = Attempt { level: @level, layout: @kept, honk: @honk }
 
   // The win is saved first, since a save can run follow_other_tab, which looks for it.
   @saved.change(it => it.hear(attempt.level, attempt.honk))
