@@ -131,3 +131,47 @@ test "a press that slips is still a tap, but one that's dragged off any edge is 
     }
   }
 }
+
+// As in "You 7 units · 240 Hz", and then the line about dead ends.
+fn chart(tab: BrowserTab) -> List<Text> { tab.texts(css(".pitch.you, .sums")) }
+
+const no_dead_end = "Passage ÷ dead end = the overtone that it muffles"
+
+fn open_corythosaurus(passage: Str) -> BrowserTab {
+  tab = open_tab("/")
+  tab.click("Corythosaurus")
+  drag(tab, 0, 0, passage)
+  tab
+}
+
+test "a detour through a fossil lengthens the passage, and is one step to undo" {
+  set_time_limit(2m)
+  tab = open_corythosaurus("ne e e e sw")
+  for (x, moves, pitch) in [
+    (5, "ne se", "You 7 units · 240 Hz"),
+    (7, "nw sw", "You 7 units · 240 Hz"),
+    (3, "ne e sw", "You 8 units · 210 Hz"),
+  ] {
+    drag(tab, x, -1, moves)
+    expect chart(tab) == [pitch, no_dead_end]
+    tab.click("Undo")
+    expect chart(tab) == ["You 6 units · 280 Hz", no_dead_end]
+  }
+}
+
+test "a detour that can't get through its fossil leaves the direct join" {
+  tab = open_corythosaurus("ne e e e sw")
+  drag(tab, 1, -1, "se ne")
+  expect chart(tab)[0] == "You 6 units · 280 Hz"
+}
+
+test "a detour through a gray piece lengthens the passage" {
+  tab = open_empty_crest()
+  drag(tab, 0, 0, "ne e e se")
+  tab.click("Straight")
+  tap(tab, 4, -2)
+  expect tubes(tab, "passage") == 5 and tubes(tab, "loose") == 1
+  tab.click("Carve")
+  drag(tab, 3, -1, "ne se")
+  expect chart(tab)[0] == "You 6 units · 280 Hz" and tubes(tab, "branch") == 0
+}
