@@ -2,11 +2,11 @@
 // really carved in that crest, so there's always an answer.
 import random
 import ./airway
+import ./carving
 import ./crest { Crest, nostril, throat }
 import ./hex { Cell, Side }
 import ./layout { Layout }
 import ./levels { Level }
-import ./stroke { Stroke }
 import ./voice
 
 const crest_size = 25
@@ -116,12 +116,16 @@ fn add_fossils(edit chance: random.Rng, edit crest: Crest, tubes: [List<Cell>]) 
   for cell in cells[..fossil_count] { crest.add_fossil(cell, pieces[cell].shape) }
 }
 
+// A save has only a stray's number, so this mustn't follow changes to what a player's drag does.
 fn carve(crest: Crest, tubes: [List<Cell>]) -> Layout {
   var layout = Layout(crest)
   for tube in tubes {
-    var stroke = Stroke(layout, tube[0])
-    for cell in tube { stroke.move_to(cell) }
-    layout = stroke.layout()
+    var tip = tube[0], entered_by: Side? = none
+    for cell in tube {
+      side = tip.side_toward(cell) else continue
+      layout = carving.joined(copy layout, tip, side, entered_by: entered_by) else continue
+      (tip, entered_by) = (cell, side.opposite())
+    }
   }
 
   layout
