@@ -6,10 +6,17 @@ import ./layout { Layout }
 import ./piece { Piece }
 
 // Joins a cell to its neighbor, or gives none if either can't open that way. If the cell is a
-// fossil, it stays open on the side that the tube was `entered_by`.
-pub fn joined(layout: Layout, cell: Cell, side: Side, entered_by: Side? = none) -> Layout? {
-  near_half = try opened(layout, cell, side, entered_by)
-  opened(near_half, cell.neighbor(side), side.opposite(), none)
+// fossil, it stays open on the side that the tube was `entered_by`, and may give up any other
+// joins that it made `by_chance`.
+pub fn joined(
+  layout: Layout,
+  cell: Cell,
+  side: Side,
+  entered_by: Side? = none,
+  by_chance: [Side] = [],
+) -> Layout? {
+  near_half = try opened(layout, cell, side, entered_by, by_chance)
+  opened(near_half, cell.neighbor(side), side.opposite(), none, [])
 }
 
 // Closes both halves of a join, though a fossil stays open. A piece with no opening left is
@@ -33,11 +40,17 @@ pub fn blocks_passage(before: Layout, after: Layout) -> Bool {
   airway.reaches(before, nostril) and not airway.reaches(after, nostril)
 }
 
-fn opened(take layout: Layout, cell: Cell, side: Side, entered_by: Side?) -> Layout? {
+fn opened(
+  take layout: Layout,
+  cell: Cell,
+  side: Side,
+  entered_by: Side?,
+  by_chance: [Side],
+) -> Layout? {
   if layout.opens(cell, side) { return layout }
   if not layout.crest.hollow.has(cell) { return none }
   fitted = if layout.is_fossil(cell) {
-    try turned_fossil(layout, cell, side, entered_by)
+    try turned_fossil(layout, cell, side, entered_by, by_chance)
   } else {
     try piece.opening(Side.all.filter(other => other == side or is_needed(layout, cell, other)))
   }
@@ -55,10 +68,19 @@ fn is_needed(layout: Layout, cell: Cell, side: Side) -> Bool {
 }
 
 // A fossil may be turned away from another fossil, since two of them can line up by chance.
-fn turned_fossil(layout: Layout, cell: Cell, side: Side, entered_by: Side?) -> Piece? {
+fn turned_fossil(
+  layout: Layout,
+  cell: Cell,
+  side: Side,
+  entered_by: Side?,
+  by_chance: [Side],
+) -> Piece? {
   fossil = try layout.pieces.get(cell)
   joins = layout.joined_sides(cell)
-  needed = joins.filter(other => entered_by == other or not layout.is_fossil(cell.neighbor(other)))
+  needed = joins.filter(other => {
+    entered_by == other or not (by_chance.has(other) or layout.is_fossil(cell.neighbor(other)))
+  })
+
   Side.all
     .map(facing => Piece { ..fossil, facing })
     .filter(turned => turned.opens(side) and needed.all(other => turned.opens(other)))

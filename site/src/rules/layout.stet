@@ -70,7 +70,8 @@ pub fn Layout.opens(self, cell: Cell, side: Side) -> Bool {
 
 // Unlike `==`, this doesn't tell a straight from one that's been turned half way round.
 pub fn Layout.looks_like(self, other: Layout) -> Bool {
-  @crest.hollow.keys().all(cell => Side.all.all(side => @opens(cell, side) == other.opens(cell, side)))
+  @crest.hollow.keys()
+    .all(cell => Side.all.all(side => @opens(cell, side) == other.opens(cell, side)))
 }
 
 // Air passes between two cells only where both are open. Bone stops up any other opening.

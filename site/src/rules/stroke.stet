@@ -1,5 +1,7 @@
 // One drag of the pointer through the crest.
 import ./carving
+import ./crest { throat }
+import ./flow
 import ./hex { Cell, Side }
 import ./layout { Layout }
 
@@ -14,6 +16,10 @@ pub fn Stroke.new(take layout: Layout, cell: Cell) -> Stroke {
 
 fn Stroke.tip(self) -> read Stop { @later.last() else @start }
 
+fn Stroke.previous(self) -> read Stop? {
+  if @later.is_empty() { none } else { @later.get(@later.size - 2) else @start }
+}
+
 pub fn Stroke.layout(self) -> read Layout { @tip().layout }
 
 pub fn Stroke.blocks_passage(self) -> Bool { carving.blocks_passage(@start.layout, @layout()) }
@@ -22,41 +28,52 @@ fn Stroke.cells(self) -> List<Cell> { [@start.cell] + @later.map(stop => stop.ce
 
 // Carves on to a neighboring cell, if that can be done. Going back a cell takes that step back.
 pub fn Stroke.move_to(edit self, cell: Cell) {
-  previous = @cells().reversed().get(1)
-  if previous == cell {
+  if @previous()?.cell == cell {
     _ = @later.pop()
     return
   }
 
-  tip = @tip().cell
-  side = tip.side_toward(cell) else return
-  entered_by = if previous is some(before) { tip.side_toward(before) } else { none }
-  layout = @carved(side, entered_by) else return
+  side = @tip().cell.side_toward(cell) else return
+  layout = @carved(side) else return
   @later.push(Stop { cell, layout })
 }
 
-fn Stroke.carved(self, side: Side, entered_by: Side?) -> Layout? {
+fn Stroke.carved(self, side: Side) -> Layout? {
   Stop { cell, layout } = @tip()
-  if not layout.joins(cell, side) {
-    return carving.joined(
-      @without_shortcut(cell.neighbor(side)),
-      cell,
-      side,
-      entered_by: entered_by,
-    )
-  }
 
   // A dead end that's pushed back along its tube shortens it. Any other tube is just followed.
   is_dead_end = layout.pieces.get(cell)?.shape == :dead_end and not layout.is_fossil(cell)
-  if is_dead_end { carving.parted(layout, cell, side) } else { layout }
+  if is_dead_end and layout.joins(cell, side) { return carving.parted(layout, cell, side) }
+
+  next = cell.neighbor(side)
+  back = @shortcut_at(next) else return @led_on(layout, side)
+  parted = carving.parted(layout, next, back)
+  detoured = try @led_on(parted, side)
+
+  // Two fossils can't be parted, and the second mustn't be turned away from the first instead.
+  if parted.joins(next, back) and not detoured.joins(next, back) { none } else { detoured }
+}
+
+// A fossil that was turned to let the drag in isn't held by whatever else it then happened to meet.
+fn Stroke.led_on(self, layout: Layout, side: Side) -> Layout? {
+  cell = @tip().cell
+  before = @previous() else return carving.joined(layout, cell, side)
+  by_chance = layout.joined_sides(cell).filter(other => not before.layout.joins(cell, other))
+  carving.joined(
+    layout,
+    cell,
+    side,
+    entered_by: cell.side_toward(before.cell),
+    by_chance: by_chance,
+  )
 }
 
 // A drag that leaves a tube and rejoins it at the very next piece is meant as a detour. The air
-// would ignore it unless the direct join were closed.
-fn Stroke.without_shortcut(self, rejoined: Cell) -> Layout {
-  layout = @layout()
-  left = @cells().last_where(cell => @start.layout.pieces.has(cell)) else return layout
-  side = left.side_toward(rejoined) else return layout
-  is_detour = @start.layout.joins(left, side)
-  if is_detour { carving.parted(layout, left, side) } else { layout }
+// would ignore it unless the direct join were closed, and this gives that join's side. On its way
+// round, a detour may cross anything that had no air and wasn't part of that tube.
+fn Stroke.shortcut_at(self, rejoined: Cell) -> Side? {
+  tubes = flow.measure(@start.layout, Set.of([throat, rejoined]))
+  left = try @cells().last_where(cell => tubes.has(cell))
+  side = try rejoined.side_toward(left)
+  if left != @tip().cell and @start.layout.joins(rejoined, side) { side } else { none }
 }
