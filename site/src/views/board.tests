@@ -175,3 +175,35 @@ test "a detour through a gray piece lengthens the passage" {
   drag(tab, 3, -1, "ne se")
   expect chart(tab)[0] == "You 6 units · 280 Hz" and tubes(tab, "branch") == 0
 }
+
+// Carves a dead end of 3, and erases its last piece.
+fn open_erased_dead_end() -> BrowserTab {
+  tab = open_corythosaurus("ne e e se")
+  drag(tab, 1, -1, "nw nw ne")
+  tab.right_click(css("#cell_0_-4"))
+  expect chart(tab)[1] == "Dead ends: 5 ÷ 2 ≈ 2.5"
+  tab
+}
+
+test "a tip that's left by erasing pushes back, and is one step to undo" {
+  tab = open_erased_dead_end()
+  drag(tab, -1, -3, "se")
+  expect tab.is_visible("Row 4, cell 1: empty") and chart(tab)[1] == "Dead ends: 5 ÷ 1 = 5"
+  tab.click("Undo")
+  expect chart(tab)[1] == "Dead ends: 5 ÷ 2 ≈ 2.5"
+}
+
+test "a tip from the tray pushes back, but a fossil doesn't" {
+  tab = open_erased_dead_end()
+  tab.click("Straight")
+  tap(tab, 0, -4)
+  expect chart(tab)[1] == "Dead ends: 5 ÷ 3 ≈ 1.7"
+  tab.click("Carve")
+  drag(tab, 0, -4, "sw se")
+  expect tab.is_visible("Row 5, cell 1: empty") and tab.is_visible("Row 4, cell 1: empty")
+  expect chart(tab)[1] == "Dead ends: 5 ÷ 1 = 5"
+
+  drag(tab, 5, -1, "ne")
+  drag(tab, 6, -2, "sw")
+  expect tab.count(css("#cell_6_-2.fossil .trunk")) == 1 and tubes(tab, "passage") == 5
+}
