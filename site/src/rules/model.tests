@@ -93,7 +93,7 @@ fn plain_voice(layout: Layout) -> Voice? {
 
 // Starts from a known answer, since pieces that are strewn at random seldom reach the nostril. It
 // gives the layout after each gesture, and mostly takes back one that blocks the air.
-fn random_play(level: Level, seed: u32) -> List<Layout> {
+pub fn random_play(level: Level, seed: u32) -> List<Layout> {
   var chance = random.new(seed), layout = Layout(level.crest), played = List<Layout>()
   for drag in answers.to(level.name)[0] { layout = dragged(layout, drag.from, drag.moves) }
   cells = level.crest.hollow.keys()
