@@ -21,6 +21,7 @@ It's written in Stet, whose pages are experimental. It has only been tried in Ch
 - Carving turns a fossil to fit, but never so as to block a passage that works. It can turn one out of a dead end that's made of fossils.
 - A **detour** is a drag that leaves a piece and rejoins its tube at the next one. It closes their direct join, whatever it crosses of empty cells, gray pieces and fossils that had no air. The join stays if it's between two fossils, or if the drag can't get through.
 - A drag can't get through a piece that would need a fourth opening, or a fossil that can't turn to fit and keep the joins that it had to pieces that aren't fossils.
+- Dragging a tube's **tip** back along it takes the tip out, whatever its shape, unless it's a fossil. A tip is a piece that has air and just one join, or a gray Dead end. Dragging along a passage or a loop changes nothing.
 - A drag counts when it's let go, at a honk, or when a hint is asked for. Any other change to the crest meanwhile drops it. A change from another tab also clears Undo, if it's to the same crest.
 - Undo doesn't outlast a reload or a change of dinosaur, so Start over is final after either.
 - A reload opens the dinosaur that any tab chose last.
@@ -125,6 +126,7 @@ These are about the changes that the game makes to its save. A damaged save, or 
 - That work isn't lost, and that a crest is rebuilt from its save. Tests press every button on a stray, and play in two tabs at once. test/crash.mjs kills Chromium three seconds after a win. If two tabs save within a few milliseconds of each other, one change can still be lost.
 - That carving doesn't block a passage, which is checked at each step of a drag. Tests tap every empty cell along an answer to each dinosaur, and drag at random.
 - That a detour closes the direct join just when it gets through. A test drags them through random gray pieces and fossils.
+- That any tip pushes back, and that dragging along a passage changes nothing. Tests try every tip and every join of the passage that random play leaves.
 - That a hint is the first of the four that's true, and that its run is the longest. Tests compare hints with a plain model that lists every answer, in the three smallest crests and in small ones with random fossils.
 - That Do it reaches a match within twice the crest's cells, and keeps a marked run joined from the throat. Tests follow the steps from random layouts of the dinosaurs and of any stray, and from the untouched crests of the first 200. The search isn't proved to end, or a stray to have an answer without a loop.
 - That the same layout gets the same hint, and within a second. test/hint_time.mjs times the two slowest layouts that are known, which take about 0.2 s in Chromium.

@@ -27,6 +27,17 @@ pub fn parted(take layout: Layout, cell: Cell, side: Side) -> Layout {
   layout
 }
 
+// Takes out the last piece of a tube, if this is that piece and its one join. It can have any
+// shape, except that a gray tube only has a tip where it ends in a Dead end.
+pub fn pushed_back(layout: Layout, cell: Cell, side: Side) -> Layout? {
+  last = try layout.pieces.get(cell)
+  if layout.is_fossil(cell) or layout.joined_sides(cell) != [side] { return none }
+  if last.shape != :dead_end and not airway.reaches(layout, cell) { return none }
+  var shorter = parted(layout, cell, side)
+  shorter.remove(cell)
+  shorter
+}
+
 pub fn close(edit layout: Layout, cell: Cell, side: Side) {
   current = layout.pieces.get(cell) else return
   match piece.opening(current.open_sides().filter(other => other != side)) {

@@ -42,8 +42,7 @@ fn Stroke.carved(self, side: Side) -> Layout? {
   Stop { cell, layout } = @tip()
 
   // A dead end that's pushed back along its tube shortens it. Any other tube is just followed.
-  is_dead_end = layout.pieces.get(cell)?.shape == :dead_end and not layout.is_fossil(cell)
-  if is_dead_end and layout.joins(cell, side) { return carving.parted(layout, cell, side) }
+  if carving.pushed_back(layout, cell, side) is some(shorter) { return shorter }
 
   next = cell.neighbor(side)
   back = @shortcut_at(next) else return @led_on(layout, side)

@@ -31,6 +31,16 @@ test "a drag out of a tube makes a branch, and pushing its end back shortens it"
   expect dragged(branched, tip, "sw sw e") == direct()
 }
 
+test "a gray tube with an open end is just followed, and so is a loop" {
+  var cut = direct()
+  cut.remove(Cell { x: 0, y: 0 })
+  expect dragged(cut, second, "e e") == cut
+
+  looped = dragged(direct(), second, "ne e se")
+  expect measured(looped) == (4, [1, 1])
+  expect dragged(looped, Cell { x: 3, y: -1 }, "sw") == looped
+}
+
 test "a detour between neighboring pieces lengthens the passage" {
   expect measured(dragged(direct(), second, "ne se")) == (5, [])
   expect measured(dragged(direct(), throat, "ne e nw ne e se sw")) == (8, [])
