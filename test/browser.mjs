@@ -154,7 +154,8 @@ async function openTab(call, address) {
   await send("Page.setBypassCSP", { enabled: true })
   await load()
   const collectGarbage = () => send("HeapProfiler.collectGarbage")
-  return { run, drag, click: drag, resize, scrollTo, prefer, slide, reload: load, collectGarbage }
+  const screenshot = async clip => (await send("Page.captureScreenshot", { clip })).data
+  return { run, drag, click: drag, resize, scrollTo, prefer, slide, screenshot, reload: load, collectGarbage }
 }
 
 // Waits for an element to be drawn.
