@@ -114,9 +114,9 @@ async function openTab(call, address) {
   }
 
   // Makes the window a touch screen of this size.
-  async function resize(width, height, deviceScaleFactor = 1) {
+  async function resize(width, height) {
     await send("Emulation.setTouchEmulationEnabled", { enabled: true })
-    await send("Emulation.setDeviceMetricsOverride", { width, height, deviceScaleFactor, mobile: true })
+    await send("Emulation.setDeviceMetricsOverride", { width, height, deviceScaleFactor: 1, mobile: true })
     while ((await run(() => `${innerWidth} ${innerHeight}`)) !== `${width} ${height}`);
   }
 

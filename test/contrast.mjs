@@ -3,50 +3,70 @@
 import assert from "node:assert/strict"
 import { withTab } from "./browser.mjs"
 
-// Each kind of ink, a style that hides just that, and the contrast that it needs.
-const inks = [
-  { selector: ".tools [aria-pressed=true]", hidden: "-webkit-text-fill-color: transparent", least: 4.5 },
-  { selector: ".chart text", hidden: "fill-opacity: 0", least: 4.5 },
-  { selector: ".chart .wanted", hidden: "stroke-opacity: 0", least: 3 },
+// What's behind a drawing is found by hiding it. Forced colors don't let plain text be hidden, so
+// there it's the commonest color around the letters.
+const text = selector => ({ selector, least: 4.5 })
+const label = selector => ({ selector, least: 4.5, hidden: "fill: #0000 !important" })
+const shape = selector => ({ selector, least: 3, hidden: "stroke: #0000 !important; fill: #0000 !important" })
+const block = selector => ({ selector, least: 3, hidden: "background: #0000 !important" })
+
+const chosen = ".tools [aria-pressed=true]"
+const chosenTool = [text(chosen), shape(`${chosen} svg :not(.wall)`), block(chosen)]
+
+const everything = [
+  text(":is(.tray, .chart) :not(svg *)"),
+  label(".chart text"),
+  shape(".tools svg :not(.wall)"),
+  shape(".chart .wanted"),
+  block(".chart .units i"),
 ]
 
-// This runs in the page. It compares a picture with one that lacks the ink, and gives each element's
-// contrast with the worst of the colors that are behind it.
-async function measure(selector, pictures) {
-  const [inked, bare] = await Promise.all(
-    pictures.map(async picture => {
-      const image = Object.assign(new Image(), { src: `data:image/png;base64,${picture}` })
-      await image.decode()
-      const canvas = new OffscreenCanvas(image.width, image.height).getContext("2d")
-      canvas.drawImage(image, 0, 0)
-      return canvas
-    }),
-  )
-
-  const linear = part => (part <= 10 ? part / 3294.6 : ((part / 255 + 0.055) / 1.055) ** 2.4)
-  const light = (pixels, at) =>
-    0.05 + 0.2126 * linear(pixels[at]) + 0.7152 * linear(pixels[at + 1]) + 0.0722 * linear(pixels[at + 2])
-
+// This runs in the page. It gives each match's contrast with the worst of the colors behind it.
+async function measure(selector, inked, bare) {
   const origin = document.querySelector(".console").getBoundingClientRect()
-  const scale = inked.canvas.width / origin.width
-  return [...document.querySelectorAll(selector)].map(element => {
-    const { x, y, width, height } = element.getBoundingClientRect()
-    const box = [x - origin.x - 1, y - origin.y - 1, width + 2, height + 2].map(side => side * scale)
-    const [front, back] = [inked, bare].map(canvas => canvas.getImageData(...box).data)
-    const byBackground = new Map()
-    for (let at = 0; at < front.length; at += 4) {
-      const [ink, behind] = [light(front, at), light(back, at)]
-      if (ink === behind) continue
-      if (!byBackground.has(behind)) byBackground.set(behind, [])
-      byBackground.get(behind).push(Math.max(ink / behind, behind / ink))
-    }
+  const linear = part => (part <= 10 ? part / 3294.6 : ((part / 255 + 0.055) / 1.055) ** 2.4)
+  const light = ([red, green, blue]) => 0.2126 * linear(red) + 0.7152 * linear(green) + 0.0722 * linear(blue)
+  const ratio = (one, other) => (Math.max(one, other) + 0.05) / (Math.min(one, other) + 0.05)
 
-    // Edges are blurred, so only the strongest ink counts, on colors that are behind a tenth of it.
-    const patches = [...byBackground.values()]
-    const large = patches.filter(patch => patch.length >= patches.flat().length / 10)
-    const contrast = large.length ? Math.min(...large.map(patch => Math.max(...patch))) : 1
-    return { name: element.textContent || element.closest("button, [aria-label]").textContent, contrast }
-  })
+  // Gives a function that lists how light each pixel of a box is.
+  async function read(picture) {
+    const image = Object.assign(new Image(), { src: `data:image/png;base64,${picture}` })
+    await image.decode()
+    const canvas = new OffscreenCanvas(image.width, image.height).getContext("2d")
+    canvas.drawImage(image, 0, 0)
+    return ({ x, y, width, height }) => {
+      const box = [x - origin.x - 1, y - origin.y - 1, width + 2, height + 2]
+      const { data } = canvas.getImageData(...box.map(side => (side * image.width) / origin.width))
+      return Array.from({ length: data.length / 4 }, (_, at) => light(data.subarray(4 * at)))
+    }
+  }
+
+  const [front, back] = [await read(inked), bare && (await read(bare))]
+
+  function ofText(node) {
+    const range = new Range()
+    range.selectNode(node)
+    const colors = [...Map.groupBy(front(range.getBoundingClientRect()), color => color)]
+    const [behind] = colors.sort(([, one], [, other]) => other.length - one.length)[0]
+    return { name: node.data, contrast: Math.max(...colors.map(([color]) => ratio(color, behind))) }
+  }
+
+  // Edges are blurred, so only the strongest ink counts, on colors that are behind a tenth of it.
+  function ofDrawing(element) {
+    const box = element.getBoundingClientRect()
+    const behind = back(box)
+    const changed = front(box).flatMap((ink, at) => (ink === behind[at] ? [] : [[ink, behind[at]]]))
+    const contrasts = [...Map.groupBy(changed, ([, color]) => color).values()]
+      .filter(patch => patch.length >= changed.length / 10)
+      .map(patch => Math.max(...patch.map(pair => ratio(...pair))))
+    const name = element.textContent || element.closest("button, p, g").textContent
+    return { name, contrast: contrasts.length ? Math.min(...contrasts) : 1 }
+  }
+
+  const elements = [...document.querySelectorAll(selector)]
+  if (bare) return elements.map(ofDrawing)
+  const nodes = elements.flatMap(element => [...element.childNodes])
+  return nodes.filter(node => node instanceof Text && node.data.trim()).map(ofText)
 }
 
 async function picture(tab, style = "") {
@@ -54,21 +74,21 @@ async function picture(tab, style = "") {
     document.adoptedStyleSheets = [new CSSStyleSheet()]
     document.adoptedStyleSheets[0].replaceSync(css)
     const { x, y, width, height } = document.querySelector(".console").getBoundingClientRect()
-    return { x, y, width, height, scale: 3 }
+    return { x, y, width, height, scale: 2 }
   }, style)
 
   return tab.screenshot(clip)
 }
 
-async function findFaults(tab) {
+async function findFaults(tab, inks) {
   const faults = []
   const inked = await picture(tab)
-  for (const { selector, hidden, least } of inks) {
-    const bare = await picture(tab, `${selector} { ${hidden} !important }`)
-    const found = await tab.run(measure, selector, [inked, bare])
+  for (const { selector, least, hidden } of inks) {
+    const bare = hidden && (await picture(tab, `${selector} { ${hidden} }`))
+    const found = await tab.run(measure, selector, inked, bare)
     assert.ok(found.length > 0, `nothing matches ${selector}`)
     for (const { name, contrast } of found) {
-      if (contrast < least) faults.push(`${selector} "${name}" has ${contrast.toFixed(1)}`)
+      if (contrast < least) faults.push(`"${name}" (${selector}) has ${contrast.toFixed(1)}`)
     }
   }
 
@@ -77,18 +97,34 @@ async function findFaults(tab) {
 
 await withTab(process.env.SITE, async tab => {
   const carve = cells => tab.drag(...cells.split(" ").map(cell => `#cell_${cell} .socket`))
+  const faults = new Set()
   await tab.click(".levels [role=tab]:nth-child(4)")
-  await carve("0_0 1_-1 3_-1 5_-1 6_0")
-  const faults = []
   for (const theme of ["light", "dark"]) {
+    async function check(inks) {
+      for (const fault of await findFaults(tab, inks)) faults.add(`In the ${theme} theme, ${fault}`)
+    }
+
     await tab.prefer({
       "forced-colors": "active",
       "prefers-color-scheme": theme,
       "prefers-reduced-motion": "reduce",
     })
 
-    faults.push(...(await findFaults(tab)).map(fault => `In the ${theme} theme, ${fault}`))
+    // With no air, then with ×4 and ×6 ringing wrongly, and then with a dead end's bands.
+    await check(everything)
+    await carve("0_0 1_-1 3_-1 5_-1 6_0")
+    await check(everything)
+    await carve("1_-1 0_-2 -1_-3 0_-4 2_-4")
+    await check(everything)
+
+    // The pointer stays over each tool as it's chosen. Carve comes last.
+    for (let place = 7; place >= 1; place--) {
+      await tab.click(`.tools button:nth-child(${place})`)
+      await check(chosenTool)
+    }
+
+    await tab.click(".history > :last-child")
   }
 
-  assert.ok(faults.length === 0, faults.join("\n"))
+  assert.ok(faults.size === 0, `${faults.size} faults:\n${[...faults].join("\n")}`)
 })
