@@ -28,6 +28,7 @@ It's written in Stet, whose pages are experimental. It has only been tried in Ch
 - The tray has one Fork, which takes its shape from the neighbors that face it.
 - If a save can't be read, the game starts afresh without a word, or from an earlier version's save if there is one.
 - A finger's drag that starts on the dinosaur carves, and never scrolls. One that starts anywhere else scrolls, even on the sky around the crest. In a window of at least 320×260, wherever it's scrolled to, there's a patch 44 pixels square to scroll by.
+- With forced colors, light or dark, text in the tray and the chart has a contrast of at least 4.5 to 1, and the tools' pictures and the herd's outlines 3 to 1. The chosen tool is filled with the theme's highlight, and a bar that rings wrongly is gray.
 
 These must always hold:
 
@@ -137,6 +138,7 @@ These are about the changes that the game makes to its save. A damaged save, or 
 - That all nine pictures in the row are whole, at eleven widths from 320 to 1920.
 - What a phone shows at once, for each dinosaur and three strays, and that the field can be reached. That's measured in a desktop Chromium's window, and not on a phone.
 - That a finger can always scroll. test/swipe.mjs looks for the patch from every place on the page, for each dinosaur and four strays, in twelve windows. In seven of those it swipes past every control and back, and carves. The touch screen is Chromium's emulated one.
+- High contrast. test/contrast.mjs measures pictures of Corythosaurus's tray and chart, with each tool chosen, in Chromium's two emulated themes. A player's own theme may have less contrast.
 - The rest of carving, undo, the keys, the chart, the herd's advice, and that the page fits windows of several shapes.
 
 ## The code

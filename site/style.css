@@ -225,3 +225,7 @@ h1 { margin: 0 auto 0 0; font-size: 1.5rem; }
 @media (prefers-reduced-motion: reduce) {
   .page * { animation: none !important; transition: none !important; }
 }
+
+@media (forced-colors: active) {
+  .levels [role="tab"][aria-selected="true"] { box-shadow: inset 0 0 0 2px Highlight; }
+}

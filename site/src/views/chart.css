@@ -29,3 +29,14 @@ text { fill: var(--faded); font-size: 13px; text-anchor: middle; }
 .notch text { fill: var(--ink); font-size: 12px; font-weight: 700; }
 
 .sums { margin: 0; color: var(--branch); font-size: 0.8rem; text-align: center; }
+
+/* The browser doesn't force the colors of a picture, though it does those behind it. */
+@media (forced-colors: active) {
+  .chart > svg { --cream: CanvasText; --faded: CanvasText; --passage: Highlight; }
+  .units i { border-color: Canvas; background: CanvasText; }
+  .wrong .yours { fill: color-mix(in srgb, CanvasText 45%, Canvas); }
+  .hush { fill: CanvasText; stroke: Canvas; stroke-width: 4; stroke-linejoin: round; paint-order: stroke; }
+
+  /* The tallest bar stops short of the dead ends' numbers, which couldn't be read under it. */
+  .yours, .wanted { scale: 1 0.77; vector-effect: non-scaling-stroke; }
+}

@@ -10,3 +10,9 @@ ul { display: grid; gap: 0.6rem; margin: 1rem 0 0; padding: 0; }
 li { display: grid; grid-template-columns: auto 1fr; align-items: center; gap: 0.8rem; }
 
 .help :global(.shortcuts) { display: block; columns: 15rem; column-gap: 2rem; margin-top: 0.4rem; }
+
+/* These tubes are a key to the colors, so they keep them, and get walls to show on any page. */
+@media (forced-colors: active) {
+  li :global(.wall) { stroke: CanvasText; stroke-width: 20; }
+  li :global(.bulb) { stroke: CanvasText; }
+}

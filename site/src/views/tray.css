@@ -20,3 +20,10 @@
 
 .history { order: 1; display: flex; justify-content: center; }
 p { margin: 0; color: var(--faded); font-size: 0.8rem; text-align: center; }
+
+/* The browser doesn't force the colors of a picture, or of a button that's pressed. */
+@media (forced-colors: active) {
+  .tools button[aria-pressed="true"] { background: Highlight; box-shadow: none; }
+  .picture { --passage: currentColor; --branch: currentColor; }
+  .history button:disabled { opacity: 1; }
+}
