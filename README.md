@@ -27,7 +27,7 @@ It's written in Stet, whose pages are experimental. It has only been tried in Ch
 - A reload opens the dinosaur that any tab chose last.
 - The tray has one Fork, which takes its shape from the neighbors that face it.
 - If a save can't be read, the game starts afresh without a word, or from an earlier version's save if there is one.
-- A finger's drag that starts on the dinosaur carves, and never scrolls. One that starts anywhere else scrolls, even on the sky around the crest. In a window of at least 320×260, wherever it's scrolled to, there's a patch 44 pixels square to scroll by.
+- A finger's drag that starts on the dinosaur carves, and never scrolls. One that starts anywhere else scrolls, even just beside the crest. In a window of at least 320×260, wherever it's scrolled to, there's a patch 44 pixels square to scroll by.
 - With forced colors, light or dark, text in the tray and the chart has a contrast of at least 4.5 to 1, and the tools' pictures and the herd's outlines 3 to 1. The chosen tool is filled with the theme's highlight, and a bar that rings wrongly is gray.
 
 These must always hold:

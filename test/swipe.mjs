@@ -9,7 +9,7 @@ const phones = [[640, 280], [568, 260], [568, 320], [667, 331], [703, 340]]
 // The picture leaves the least room in the lowest windows. The rest have each of the other layouts.
 const windows = [[320, 260], [390, 260], [480, 260], [704, 260], [704, 480], [320, 568], [704, 720]]
 
-// A stray's number sets which way it leans. Those that don't lean leave the least sky.
+// A stray's number sets which way it leans. Those that don't lean leave the least room.
 const strays = [1, 2, 3, 4]
 
 const scrolled = tab => tab.run(() => scrollY)

@@ -1,6 +1,6 @@
 .board { display: block; overflow: visible; user-select: none; }
 
-/* A finger carves on the dinosaur, and scrolls on the sky, since the picture can fill a short window. */
+/* A finger carves on the dinosaur, and scrolls beside it, since the picture can fill a short window. */
 .dinosaur { touch-action: none; }
 
 .bone { fill: var(--bone); stroke: #0003; stroke-width: 5; paint-order: stroke; }
