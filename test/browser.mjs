@@ -113,10 +113,20 @@ async function openTab(call, address) {
     await mouse("mouseReleased", points.at(-1))
   }
 
-  // Makes the window a touch screen of this size.
-  async function resize(width, height) {
-    await send("Emulation.setTouchEmulationEnabled", { enabled: true })
-    await send("Emulation.setDeviceMetricsOverride", { width, height, deviceScaleFactor: 1, mobile: true })
+  // Presses a key on whatever has the focus, as in "Tab" or "Ctrl+Shift+Z".
+  async function press(keys) {
+    const key = keys.split("+").at(-1)
+    const modifiers = (keys.includes("Ctrl+") ? 2 : 0) + (keys.includes("Shift+") ? 8 : 0)
+    const windowsVirtualKeyCode = key === "Tab" ? 9 : key.charCodeAt(0)
+    for (const type of ["rawKeyDown", "keyUp"]) {
+      await send("Input.dispatchKeyEvent", { type, key, modifiers, windowsVirtualKeyCode })
+    }
+  }
+
+  // Makes the window this size, with `density` pixels of the screen to each of the page's.
+  async function resize(width, height, { isTouch = true, density = 1 } = {}) {
+    await send("Emulation.setTouchEmulationEnabled", { enabled: isTouch })
+    await send("Emulation.setDeviceMetricsOverride", { width, height, deviceScaleFactor: density, mobile: isTouch })
     while ((await run(() => `${innerWidth} ${innerHeight}`)) !== `${width} ${height}`);
   }
 
@@ -155,7 +165,7 @@ async function openTab(call, address) {
   await load()
   const collectGarbage = () => send("HeapProfiler.collectGarbage")
   const screenshot = async clip => (await send("Page.captureScreenshot", { clip })).data
-  return { run, drag, click: drag, resize, scrollTo, prefer, slide, screenshot, reload: load, collectGarbage }
+  return { run, drag, click: drag, press, resize, scrollTo, prefer, slide, screenshot, reload: load, collectGarbage }
 }
 
 // Waits for an element to be drawn.
