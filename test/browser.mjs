@@ -159,13 +159,21 @@ async function openTab(call, address) {
     await run(middleOf, "main")
   }
 
+  // Gives `use` a second tab at the site, and then comes back to this one.
+  async function inOtherTab(use) {
+    await use(await openTab(call, address))
+    await send("Page.bringToFront")
+  }
+
   // The page's content policy would keep out the recorder.
   await send("Page.enable")
   await send("Page.setBypassCSP", { enabled: true })
   await load()
   const collectGarbage = () => send("HeapProfiler.collectGarbage")
   const screenshot = async clip => (await send("Page.captureScreenshot", { clip })).data
-  return { run, drag, click: drag, press, resize, scrollTo, prefer, slide, screenshot, reload: load, collectGarbage }
+  return {
+    run, drag, click: drag, press, resize, scrollTo, prefer, slide, screenshot, reload: load, collectGarbage, inOtherTab,
+  }
 }
 
 // Waits for an element to be drawn.

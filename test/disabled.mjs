@@ -2,8 +2,11 @@
 // Checks that Undo and Redo look disabled just when they are, with forced colors. It goes by
 // pictures, since Chromium can leave a button in a color that its style no longer has.
 import assert from "node:assert/strict"
+import { isDeepStrictEqual } from "node:util"
 import { withTab } from "./browser.mjs"
-import { carve, choose, corythosaurus, passage, readButtons, start, velafrons } from "./screen.mjs"
+import { carve, choose, corythosaurus, passage, readButtons, start, stray, velafrons } from "./screen.mjs"
+
+const faults = []
 
 // This runs in the page.
 function themeColor(name) {
@@ -22,9 +25,44 @@ async function watch(tab, where) {
     const look = name => (pressable.includes(name) ? enabled : disabled)
     const expected = { Undo: look("Undo"), Redo: look("Redo"), "Start over": enabled }
     const found = await readButtons(tab, ".history button")
-    assert.deepEqual(found, expected, `${where}, ${when}: ${JSON.stringify(found)}`)
+    if (!isDeepStrictEqual(found, expected)) faults.push(`${where}, ${when}: ${JSON.stringify(found)}`)
   }
 }
+
+const redo = ".history button:nth-child(2)"
+const startOver = ".history button:nth-child(3)"
+
+async function doStep(tab) {
+  for (const button of [".ask", ".show", ".do"]) await tab.click(button)
+}
+
+async function carveInOtherTab(tab) {
+  await tab.inOtherTab(other => carve(other, "2_-2 4_-2"))
+  await tab.run(async () => {
+    while (!document.querySelector(".undo").disabled) await new Promise(requestAnimationFrame)
+  })
+}
+
+// Each way to change what can be pressed. Together they go from each of the four states to another,
+// and leave the pointer and the focus both on a button that changes and away from it.
+const causes = [
+  ["a drag", tab => carve(tab, passage), ["Undo"]],
+  ["a tap", tab => carve(tab, "2_0"), ["Undo"]],
+  ["a press of Undo", tab => tab.click(".undo"), ["Undo", "Redo"]],
+  ["a second press of Undo", tab => tab.click(".undo"), ["Redo"]],
+  ["a press of Redo", tab => tab.click(redo), ["Undo", "Redo"]],
+  ["Ctrl+Shift+Z with the pointer on Redo", tab => tab.press("Ctrl+Shift+Z"), ["Undo"]],
+  ["Ctrl+Z with the pointer on Redo", tab => tab.press("Ctrl+Z"), ["Undo", "Redo"]],
+  ["Start over", tab => tab.click(startOver), ["Undo"]],
+  ["Ctrl+Z", tab => tab.press("Ctrl+Z"), ["Undo", "Redo"]],
+  ["a change in another tab", carveInOtherTab, []],
+  ["Do it", doStep, ["Undo"]],
+  ["undoing the step", tab => tab.press("Ctrl+Z"), ["Redo"]],
+  ["a change of dinosaur", tab => choose(tab, stray), []],
+  ["a stray's step", doStep, ["Undo"]],
+  ["undoing that", tab => tab.click(".undo"), ["Redo"]],
+  ["Next", tab => tab.click(".next"), []],
+]
 
 for (const theme of ["light", "dark"]) {
   for (const motion of ["no-preference", "reduce"]) {
@@ -49,8 +87,20 @@ for (const theme of ["light", "dark"]) {
   await withTab(process.env.SITE, async tab => {
     await start(tab, { theme, motion: "no-preference", size: [390, 664] })
     await choose(tab, corythosaurus)
-    for (const button of [".ask", ".show", ".do"]) await tab.click(button)
+    await doStep(tab)
     const { Undo, Hint } = await readButtons(tab, ".undo, .ask")
-    assert.deepEqual(Undo, Hint, `On a phone in the ${theme} theme, Undo isn't the color of Hint after Do it`)
+    if (!isDeepStrictEqual(Undo, Hint)) faults.push(`On a phone in the ${theme} theme, Undo isn't the color of Hint`)
+  })
+
+  await withTab(process.env.SITE, async tab => {
+    await start(tab, { theme, motion: "no-preference" })
+    const check = await watch(tab, `In the ${theme} theme`)
+    await choose(tab, corythosaurus)
+    for (const [name, cause, pressable] of causes) {
+      await cause(tab)
+      await check(`after ${name}`, pressable)
+    }
   })
 }
+
+assert.ok(faults.length === 0, `${faults.length} faults:\n${faults.join("\n")}`)
