@@ -25,5 +25,8 @@ p { margin: 0; color: var(--faded); font-size: 0.8rem; text-align: center; }
 @media (forced-colors: active) {
   .tools button[aria-pressed="true"] { background: Highlight; box-shadow: none; }
   .picture { --passage: currentColor; --branch: currentColor; }
-  .history button:disabled { opacity: 1; }
+
+  /* These name their colors, since Chromium doesn't redraw a button when only a forced color changes. */
+  .history button { border-color: ButtonText; color: ButtonText; transition: none; }
+  .history button:disabled { border-color: GrayText; color: GrayText; opacity: 1; }
 }
