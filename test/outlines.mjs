@@ -1,0 +1,109 @@
+#!/usr/bin/env node
+// Checks in pictures that buttons have outlines when colors are forced, which takes away their fills.
+import assert from "node:assert/strict"
+import { withTab } from "./browser.mjs"
+import { choose, commonest, corythosaurus, readPixels, start, stray } from "./screen.mjs"
+
+const faults = []
+
+function contrast(...colors) {
+  const linear = part => (part <= 10 ? part / 3294.6 : ((part / 255 + 0.055) / 1.055) ** 2.4)
+  const light = ([red, green, blue]) => 0.2126 * linear(red) + 0.7152 * linear(green) + 0.0722 * linear(blue)
+  const lights = colors.map(color => light(color.split(",").map(Number)) + 0.05)
+  return Math.max(...lights) / Math.min(...lights)
+}
+
+// This runs in the page.
+async function findShown(selector) {
+  await new Promise(requestAnimationFrame)
+  const shown = [...document.querySelectorAll(selector)].filter(element => element.checkVisibility())
+  return shown.map(element => ({
+    name: element.textContent || element.ariaLabel,
+    ...element.getBoundingClientRect().toJSON(),
+  }))
+}
+
+// The middle of each side has to stand out from the button's face.
+async function checkOutlines(tab, where, selector) {
+  const buttons = await tab.run(findShown, selector)
+  assert.ok(buttons.length > 0, `nothing matches ${selector}`)
+  const boxes = buttons.flatMap(({ x, y, width, height }) => [
+    { x, y, width, height },
+    ...[y, y + height - 2].map(edge => ({ x: x + width / 2, y: edge, width: 1, height: 2 })),
+    ...[x, x + width - 2].map(edge => ({ x: edge, y: y + height / 2, width: 2, height: 1 })),
+  ])
+  const pixels = await readPixels(tab, boxes)
+  for (const { name } of buttons) {
+    const [whole, ...sides] = pixels.splice(0, 5)
+    const face = commonest(whole)
+    const least = Math.min(...sides.map(side => Math.max(...side.map(color => contrast(color, face)))))
+    if (least < 3) faults.push(`${where}, the outline of "${name}" has ${least.toFixed(1)}`)
+  }
+}
+
+// Tabbing to a button has to change at least a ring's worth of pixels around it, each by 3 to 1.
+async function checkFocus(tab, where, selector) {
+  await tab.click(".story input")
+  const [{ name, x, y, width, height }] = await tab.run(findShown, selector)
+  const around = { x: x - 6, y: y - 6, width: width + 12, height: height + 12 }
+  const [before] = await readPixels(tab, [around])
+  for (let presses = 0; !(await tab.run(wanted => document.activeElement.matches(wanted), selector)); presses++) {
+    assert.ok(presses < 40, `Tab doesn't reach "${name}"`)
+    await tab.press("Tab")
+  }
+
+  const [after] = await readPixels(tab, [around])
+  const changed = after.filter((color, at) => contrast(color, before[at]) >= 3).length / after.length
+  const thickness = (changed * around.width * around.height) / (2 * (width + height))
+  if (thickness < 1.5) faults.push(`${where}, the focus on "${name}" is ${thickness.toFixed(1)} px thick`)
+}
+
+// What a phone needs for play is in view, and the hint's words and buttons are apart and in their box.
+async function checkPhone(tab, where, [width, height]) {
+  const needed = "header, .board .crest, g.herd, .verdict, .pitch, .honk, .ask, .undo"
+  const [verdict] = await tab.run(findShown, ".verdict")
+  const window = { left: 0, top: 0, right: width, bottom: height }
+  for (const [selector, frame] of [[needed, window], [".verdict > *", verdict]]) {
+    const boxes = await tab.run(findShown, selector)
+    for (const [at, { name, left, top, right, bottom }] of boxes.entries()) {
+      const isInside = frame.left <= left && frame.top <= top && right <= frame.right && bottom <= frame.bottom
+      const overlaps = other => other.left < right && left < other.right && other.top < bottom && top < other.bottom
+      if (!isInside || boxes.slice(0, at).some(overlaps)) faults.push(`${where}, "${name}" doesn't fit`)
+    }
+  }
+}
+
+for (const theme of ["light", "dark"]) {
+  await withTab(process.env.SITE, async tab => {
+    const where = `In the ${theme} theme`
+    await start(tab, { theme })
+    await choose(tab, stray)
+    await tab.run(() => {
+      document.querySelector("input").value = 42
+      document.querySelector("input").dispatchEvent(new Event("input", { bubbles: true }))
+    })
+    await tab.click(".story form button")
+    await tab.click(".ask")
+    await checkOutlines(tab, where, ".honk, form button, .next, .show")
+    for (const button of [".story form button", ".show", ".next", ".honk"]) await checkFocus(tab, where, button)
+    await tab.click(".show")
+    await tab.click(".story input")
+    await checkOutlines(tab, where, ".do")
+    await checkFocus(tab, where, ".do")
+  })
+
+  await withTab(process.env.SITE, async tab => {
+    const where = `On a phone in the ${theme} theme`
+    const size = [390, 664]
+    await start(tab, { theme, size })
+    await choose(tab, corythosaurus)
+    for (const button of [".ask", ".show", ".do"]) {
+      await tab.click(button)
+      await checkPhone(tab, where, size)
+    }
+
+    await checkOutlines(tab, where, ".honk")
+  })
+}
+
+assert.ok(faults.length === 0, `${faults.length} faults:\n${faults.join("\n")}`)
