@@ -73,6 +73,24 @@ async function checkPhone(tab, where, [width, height]) {
   }
 }
 
+// The row of dinosaurs has pictures, and not words that could be taken for plain text.
+const anyButton = "button:not([role=tab])"
+
+const hatchlingSteps = 4
+
+// Every screen that has buttons, and what's pressed to get there from the one before.
+const screens = [
+  ["at the start", []],
+  ["when muted", ["[aria-label=Mute]", "h1"]],
+  ["in How to play", ["[aria-label='How to play']"]],
+  ["with a hint", [".help .primary", ".ask"]],
+  ["with a step", [".show"]],
+  ["after a win", [...Array(hatchlingSteps).fill(".do"), ".honk", ".accepted p"]],
+  ["with a stray's hint", [`.levels [role=tab]:nth-child(${stray})`, ".ask"]],
+  ["with a stray's step", [".show", ".do"]],
+  ["when asked about leaving", [".next", "dialog[open] h2"]],
+]
+
 for (const theme of ["light", "dark"]) {
   await withTab(process.env.SITE, async tab => {
     const where = `In the ${theme} theme`
@@ -103,6 +121,15 @@ for (const theme of ["light", "dark"]) {
     }
 
     await checkOutlines(tab, where, ".honk")
+  })
+
+  await withTab(process.env.SITE, async tab => {
+    await start(tab, { theme, size: [1280, 1200] })
+    for (const [screen, presses] of screens) {
+      for (const selector of presses) await tab.click(selector)
+      const inDialog = await tab.run(() => !!document.querySelector("dialog[open]"))
+      await checkOutlines(tab, `In the ${theme} theme ${screen}`, inDialog ? "dialog button" : anyButton)
+    }
   })
 }
 
