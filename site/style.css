@@ -19,6 +19,9 @@
   --blocked: #f8a99b;
   --loose: #e4ded8;
 
+  /* A filled button needs an outline only when forced colors take its fill away. */
+  --button-outline: 0px;
+
   background: var(--night);
 }
 
@@ -105,7 +108,7 @@ h1 { margin: 0 auto 0 0; font-size: 1.5rem; }
 .honk {
   height: auto;
   padding: 0.9rem 2.4rem;
-  border: 0;
+  border-width: var(--button-outline);
   border-radius: 3rem;
   background: var(--passage);
   box-shadow: 0 5px 0 #b46a1c;
@@ -227,5 +230,6 @@ h1 { margin: 0 auto 0 0; font-size: 1.5rem; }
 }
 
 @media (forced-colors: active) {
+  :root { --button-outline: 1px; }
   .levels [role="tab"][aria-selected="true"] { box-shadow: inset 0 0 0 2px Highlight; }
 }

@@ -11,11 +11,12 @@
   transition: background 0.4s, color 0.4s;
 }
 
-p { margin: 0; font-size: 0.95rem; line-height: 1.35; }
+/* A button's outline takes no room from the words, which only just fit on a phone. */
+p { margin: 0 calc(-2 * var(--button-outline)) 0 0; font-size: 0.95rem; line-height: 1.35; }
 strong { display: block; }
 
 .accepted { background: var(--cream); color: var(--ink); }
-button { flex: none; border: 0; background: var(--night); color: var(--cream); }
+button { flex: none; border-width: var(--button-outline); background: var(--night); color: var(--cream); }
 button:hover { background: #43345a; }
 
 /* Each button keeps its own corner, so that pressing one again and again never lands on another. */
