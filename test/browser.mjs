@@ -103,9 +103,10 @@ async function openTab(call, address) {
     return result.value
   }
 
-  async function drag(...selectors) {
+  // Each stop is a selector or a point.
+  async function drag(...stops) {
     const points = []
-    for (const selector of selectors) points.push(await run(middleOf, selector))
+    for (const stop of stops) points.push(typeof stop === "string" ? await run(middleOf, stop) : stop)
     const mouse = (type, point) =>
       send("Input.dispatchMouseEvent", { type, ...point, button: "left", clickCount: 1 })
     await mouse("mousePressed", points[0])

@@ -1,8 +1,9 @@
 #!/usr/bin/env node
 // Checks in pictures that buttons have outlines when colors are forced, which takes away their fills.
 import assert from "node:assert/strict"
+import { isDeepStrictEqual } from "node:util"
 import { withTab } from "./browser.mjs"
-import { choose, commonest, corythosaurus, readPixels, start, stray } from "./screen.mjs"
+import { choose, commonest, corythosaurus, readButtons, readPixels, start, stray } from "./screen.mjs"
 
 const faults = []
 
@@ -58,6 +59,20 @@ async function checkFocus(tab, where, selector) {
   if (thickness < 1.5) faults.push(`${where}, the focus on "${name}" is ${thickness.toFixed(1)} px thick`)
 }
 
+// Once the pointer and the focus have left a button, it has to look as it did before they came.
+async function checkLeaving(tab, where, selector) {
+  await tab.click(".story input")
+  const before = await readButtons(tab, selector)
+  for (const { x, y, width, height } of await tab.run(findShown, selector)) {
+    await tab.drag({ x: x + width / 2, y: y + height / 2 }, "h1")
+  }
+
+  await tab.click(".story input")
+  for (const [name, look] of Object.entries(await readButtons(tab, selector))) {
+    if (!isDeepStrictEqual(look, before[name])) faults.push(`${where}, "${name}" still looks as if it has the focus`)
+  }
+}
+
 // What a phone needs for play is in view, and the hint's words and buttons are apart and in their box.
 async function checkPhone(tab, where, [width, height]) {
   const needed = "header, .board .crest, g.herd, .verdict, .pitch, .honk, .ask, .undo"
@@ -108,6 +123,7 @@ for (const theme of ["light", "dark"]) {
     await tab.click(".story input")
     await checkOutlines(tab, where, ".do")
     await checkFocus(tab, where, ".do")
+    await checkLeaving(tab, where, anyButton)
   })
 
   await withTab(process.env.SITE, async tab => {
