@@ -232,4 +232,8 @@ h1 { margin: 0 auto 0 0; font-size: 1.5rem; }
 @media (forced-colors: active) {
   :root { --button-outline: 1px; }
   .levels [role="tab"][aria-selected="true"] { box-shadow: inset 0 0 0 2px Highlight; }
+
+  /* The browser would choose these colors too, but Chromium doesn't redraw when only a forced color changes. */
+  button:where(:not([aria-pressed="true"])) { border-color: ButtonText; }
+  button:where(:not([aria-pressed="true"]):is(:hover, :focus)) { border-color: Highlight; }
 }
