@@ -1,0 +1,60 @@
+#!/usr/bin/env node
+// Checks in pictures that the dead ends' numbers in the chart can be read whole.
+import assert from "node:assert/strict"
+import { isDeepStrictEqual } from "node:util"
+import { withTab } from "./browser.mjs"
+import { carve, choose, corythosaurus, passage, readPixels, start } from "./screen.mjs"
+
+const faults = []
+
+// This runs in the page. Each box is inside a number's disc, and has room for two digits.
+async function findNumbers() {
+  await new Promise(requestAnimationFrame)
+  return [...document.querySelectorAll(".notch circle")].map(disc => {
+    const { x, y, width } = disc.getBoundingClientRect()
+    const box = { x: x + 0.14 * width, y: y + 0.23 * width, width: 0.72 * width, height: 0.54 * width }
+    return { text: disc.parentElement.textContent, box }
+  })
+}
+
+// This runs in the page.
+function setStyle(css) {
+  document.adoptedStyleSheets = [new CSSStyleSheet()]
+  document.adoptedStyleSheets[0].replaceSync(css)
+}
+
+// Each number has to look just as it would with nothing but numbers in the chart. Gives their texts.
+async function checkNumbers(tab, where) {
+  const numbers = await tab.run(findNumbers)
+  const boxes = numbers.map(({ box }) => box)
+  const shown = await readPixels(tab, boxes)
+  await tab.run(setStyle, ".chart svg :not(g, .notch circle, .notch text) { visibility: hidden }")
+  const alone = await readPixels(tab, boxes)
+  await tab.run(setStyle, "")
+  for (const [at, { text }] of numbers.entries()) {
+    assert.ok(new Set(alone[at]).size > 1, `${where}, a "${text}" isn't drawn`)
+    if (!isDeepStrictEqual(shown[at], alone[at])) faults.push(`${where}, the "${text}" of band ${at + 1} is covered`)
+  }
+
+  return numbers.map(({ text }) => text)
+}
+
+await withTab(process.env.SITE, async tab => {
+  async function check(sum, numbers) {
+    assert.deepEqual(await checkNumbers(tab, `At ${sum}`), numbers.split(" "))
+    assert.equal(await tab.run(() => document.querySelector(".sums").textContent), `Dead ends: ${sum}`)
+  }
+
+  await start(tab, {})
+  await choose(tab, corythosaurus)
+  await carve(tab, passage)
+  await carve(tab, "1_-1 0_-2 -1_-3 0_-4 2_-4 4_-4")
+  await check("5 ÷ 5 = 1", "5 5 5 5")
+  await carve(tab, "4_-4 2_-4")
+  await check("5 ÷ 4 ≈ 1.3", "4 4 4")
+  await tab.click(".undo")
+  await carve(tab, "4_-4 5_-3")
+  await check("5 ÷ 6 ≈ 0.8", "6 6 6 6 6")
+})
+
+assert.ok(faults.length === 0, `${faults.length} faults:\n${faults.join("\n")}`)
