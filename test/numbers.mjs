@@ -57,4 +57,20 @@ await withTab(process.env.SITE, async tab => {
   await check("5 ÷ 6 ≈ 0.8", "6 6 6 6 6")
 })
 
+// As a dead end grows to twice the passage, its bands sweep over every column, and past the pitch.
+const deadEnd = "1_-1 0_-2 -1_-3 0_-4 2_-4 4_-4 5_-3 3_-3 1_-3 2_-2 4_-2".split(" ")
+
+for (const theme of [undefined, "light", "dark"]) {
+  await withTab(process.env.SITE, async tab => {
+    await start(tab, { theme })
+    await choose(tab, corythosaurus)
+    await carve(tab, passage)
+    for (let length = 1; length < deadEnd.length; length++) {
+      await carve(tab, `${deadEnd[length - 1]} ${deadEnd[length]}`)
+      const numbers = await checkNumbers(tab, `In ${theme ?? "ordinary"} colors`)
+      assert.deepEqual(new Set(numbers), new Set([`${length}`]))
+    }
+  })
+}
+
 assert.ok(faults.length === 0, `${faults.length} faults:\n${faults.join("\n")}`)
