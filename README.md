@@ -28,6 +28,7 @@ It's written in Stet, whose pages are experimental. It has only been tried in Ch
 - The tray has one Fork, which takes its shape from the neighbors that face it.
 - If a save can't be read, the game starts afresh without a word, or from an earlier version's save if there is one.
 - A finger's drag that starts on the dinosaur carves, and never scrolls. One that starts anywhere else scrolls, even just beside the crest. In a window of at least 320×260, wherever it's scrolled to, there's a patch 44 pixels square to scroll by.
+- In any colors, no bar or herd's outline covers a dead end's number in the chart. Two numbers may overlap each other.
 - With forced colors, light or dark, text in the tray and the chart has a contrast of at least 4.5 to 1, and the tools' pictures and the herd's outlines 3 to 1. The chosen tool is filled with the theme's highlight, and a bar that rings wrongly is gray.
 - With forced colors, every button outside the row of dinosaurs has an outline with a contrast of at least 3 to 1, and the keyboard's focus is a ring around that. A button that has lost the focus looks as it did before.
 - With forced colors, the word, arrow and outline of Undo, Redo and Start over are all in the theme's color for a button, or all in its disabled color. They change at once, and the pointer and the focus don't change them.
@@ -144,6 +145,7 @@ These are about the changes that the game makes to its save. A damaged save, or 
 - High contrast. test/contrast.mjs measures pictures of Corythosaurus's tray and chart, with each tool chosen, in Chromium's two emulated themes. A player's own theme may have less contrast.
 - That buttons have outlines. test/outlines.mjs measures them on every screen in those two themes. It also measures the focus on Honk!, Go, Next, Show me a step and Do it, and checks that the focus leaves no trace, and that Corythosaurus still fits at 390×664.
 - That Undo and Redo look disabled just when they are. test/disabled.mjs reads their colors from the screen in those two themes, after each way that their state can change.
+- That nothing covers a dead end's number. test/numbers.mjs takes pictures of a passage of 5 with each dead end from 1 to 10, in ordinary colors and those two themes.
 - The rest of carving, undo, the keys, the chart, the herd's advice, and that the page fits windows of several shapes.
 
 ## The code

@@ -24,7 +24,7 @@ text { fill: var(--faded); font-size: 13px; text-anchor: middle; }
 .wrong .yours { fill: #a8434e; }
 .wrong text { fill: var(--cream); font-weight: 700; }
 
-.notch rect { fill: var(--branch); opacity: 0.18; }
+.band { fill: var(--branch); opacity: 0.18; }
 .notch circle { fill: var(--branch); }
 .notch text { fill: var(--ink); font-size: 12px; font-weight: 700; }
 
@@ -37,6 +37,6 @@ text { fill: var(--faded); font-size: 13px; text-anchor: middle; }
   .wrong .yours { fill: color-mix(in srgb, CanvasText 45%, Canvas); }
   .hush { fill: CanvasText; stroke: Canvas; stroke-width: 4; stroke-linejoin: round; paint-order: stroke; }
 
-  /* The tallest bar stops short of the dead ends' numbers, which couldn't be read under it. */
+  /* The tallest bar stops short of the dead ends' numbers, whose discs may be much the same color as it. */
   .yours, .wanted { scale: 1 0.77; vector-effect: non-scaling-stroke; }
 }

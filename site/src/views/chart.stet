@@ -10,6 +10,11 @@ const tallest_bar = 72.0
 // Each length of dead end that the crest has, longest first.
 live branches = Set.of(game.airway.dead_ends.values()).keys().sorted().reversed()
 
+// A note that a dead end swallows, and where it is in the chart.
+data Notch { branch: Int, x: F64 }
+
+live notches = find_notches()
+
 pub view Chart() {
   <section class="chart" aria-label="Your honk and the herd’s call">
     <div class="pitches">
@@ -17,10 +22,12 @@ pub view Chart() {
       <Pitch who="you" label="You" sound={game.honk}/>
     </div>
     <svg viewBox="20 0 400 99" role="group" aria-label="Overtones">
-      if game.honk is some(honk) {
-        for branch in @branches { <Notches honk={honk} branch={branch}/> }
-      }
+      for index, notch in @notches key index { <Band x={notch.x}/> }
       for multiple in [1] + voice.overtones { <Column multiple={multiple}/> }
+      // The numbers come last, so that nothing is drawn over them.
+      <g aria-hidden="true">
+        for index, notch in @notches key index { <Number notch={notch}/> }
+      </g>
     </svg>
     <p class="sums">{sums()}</p>
   </section>
@@ -70,15 +77,36 @@ view Column(multiple: Int) {
   </g>
 }
 
-// A band for each note that a dead end swallows. An overtone is muffled if its middle is in one.
-view Notches(honk: Voice, branch: Int) {
-  for index, notch in voice.notches(honk.length, branch) key index {
-    <g class="notch" transform="translate({notch * column_width} 0)" aria-hidden="true">
-      <rect x={-column_width / 3.0} width={column_width * 2.0 / 3.0} height={baseline} rx="6"/>
-      <circle cy="12" r="9"/>
-      <text y="16">"{branch}"</text>
-    </g>
+// An overtone is muffled if its middle is in a band.
+view Band(x: F64) {
+  <rect
+    class="band"
+    transform="translate({x} 0)"
+    x={-column_width / 3.0}
+    width={column_width * 2.0 / 3.0}
+    height={baseline}
+    rx="6"
+    aria-hidden="true"
+  />
+}
+
+view Number(notch: Notch) {
+  <g class="notch" transform="translate({notch.x} 0)">
+    <circle cy="12" r="9"/>
+    <text y="16">"{notch.branch}"</text>
+  </g>
+}
+
+fn find_notches() -> List<Notch> {
+  honk = game.honk else return []
+  var found = List<Notch>()
+  for branch in @branches {
+    for note in voice.notches(honk.length, branch) {
+      found.push(Notch { branch, x: note * column_width })
+    }
   }
+
+  found
 }
 
 fn level(sound: Voice?, multiple: Int) -> F64 { synth.strength(sound else return 0.0, multiple) }

@@ -9,7 +9,7 @@ test "a blocked crest shows only what the herd wants" {
   expect tab.texts(css(".pitch"))
     == ["Herd 14 units · 120 Hz", "You No air reaches the nostril yet"]
   expect tab.texts(css(".hush + .name")) == ["×2", "×5", "×7"]
-  expect tab.count(css(".herd i")) == 14 and tab.count(css(".you i, .notch, .wrong")) == 0
+  expect tab.count(css(".herd i")) == 14 and tab.count(css(".you i, .band, .notch, .wrong")) == 0
 }
 
 test "a wrong honk shows its pitch, and the overtones that are wrong either way" {
@@ -34,6 +34,19 @@ test "each dead end has its sum, and a band at each note that it swallows" {
   expect tab.texts(css(".notch")) == ["6", "6", "3"] and tab.count(css(".wrong")) == 0
   expect tab.attribute(css(".notch:nth-child(2)"), "transform") == "translate(336 0)"
   expect tab.attribute(css("[aria-label^='×7']"), "transform") == "translate(336 80)"
+}
+
+test "a dead end as long as the passage has its bands and numbers at the pitch, ×3, ×5 and ×7" {
+  tab = open_tab("/")
+  tab.click("Corythosaurus")
+  drag(tab, 0, 0, "ne e e se")
+  drag(tab, 1, -1, "nw nw ne e e")
+  expect tab.texts(css(".notch")) == ["5", "5", "5", "5"] and tab.count(css(".band")) == 4
+  for index, name in ["pitch", "×3", "×5", "×7"] {
+    x = [48, 144, 240, 336][index]
+    expect tab.attribute(css("[aria-label^='{name}']"), "transform") == "translate({x} 80)"
+    expect tab.count(css(":is(.band, .notch)[transform='translate({x} 0)']")) == 2
+  }
 }
 
 test "the line under the chart gives the rule only where it's needed, and then the sum" {
