@@ -1,5 +1,6 @@
 import test_tabs { css, open_tab }
-import ./phones { is_inside }
+import ./player { open_dinosaur }
+import ./screen { is_inside }
 
 with test_tabs
 
@@ -38,8 +39,7 @@ test "the herd can be seen on a phone that's held sideways" {
 
 test "the herd has room, and a cell can be pressed, in a window of any shape" {
   set_time_limit(3m)
-  tab = open_tab("/")
-  tab.click(each("Parasaurolophus", "Cornusaurus"))
+  tab = open_dinosaur(each("Parasaurolophus", "Cornusaurus"))
 
   // These widths are on either side of each change of layout.
   for width in [320, 700, 710, 890, 900, 1080, 1100, 1920] {
@@ -54,8 +54,7 @@ test "the herd has room, and a cell can be pressed, in a window of any shape" {
 
 test "all nine pictures in the row of dinosaurs are whole" {
   set_time_limit(3m)
-  tab = open_tab("/")
-  tab.click(each("Hatchling", "Cornusaurus"))
+  tab = open_dinosaur(each("Hatchling", "Cornusaurus"))
   for width in [320, 710, 890, 896, 900, 915, 930, 960, 1080, 1090, 1920] {
     tab.resize(width, 700)
     row = tab.bounding_box(css(".levels"))

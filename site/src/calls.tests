@@ -1,5 +1,5 @@
 import test_tabs { BrowserTab, css, open_tab, wait }
-import ./player { drag, solve, tap }
+import ./player { drag, open_dinosaur, solve, tap }
 import ./sound/ear { multiples_heard }
 
 with test_tabs, Speaker = SilentSpeaker {}
@@ -26,8 +26,7 @@ fn answer_volume(tab: BrowserTab) -> F64 {
 
 test "the honk is the crest's, and the answer is the herd's" {
   set_time_limit(3m)
-  tab = open_tab("/")
-  tab.click("Hypacrosaurus")
+  tab = open_dinosaur("Hypacrosaurus")
   drag(tab, 0, 0, "e e e")
   drag(tab, 2, 0, "ne")
   tab.click("Honk!")
@@ -40,8 +39,7 @@ test "the honk is the crest's, and the answer is the herd's" {
 
 test "the deepest herd, and the honk that matches it, have its pitch and overtones" {
   set_time_limit(3m)
-  tab = open_tab("/")
-  tab.click("Parasaurolophus")
+  tab = open_dinosaur("Parasaurolophus")
   call = last_sound()
   expect multiples_heard(call, 84.0) == [1, 2, 3, 4, 6, 8]
   solve(tab, "Parasaurolophus")
@@ -86,8 +84,7 @@ test "nothing plays before a press, or while the sound is off" {
 }
 
 test "a change toots only if it changes the voice" {
-  tab = open_tab("/")
-  tab.click("Velafrons")
+  tab = open_dinosaur("Velafrons")
   drag(tab, 0, 0, "e e e")
   expect Speaker.play.calls.size == 2 and multiples_heard(last_sound(), 420.0).size == 8
   drag(tab, 4, -2, "e")
@@ -96,8 +93,7 @@ test "a change toots only if it changes the voice" {
 
 test "the herd answers from where the honk has left it, and louder as it comes closer" {
   set_time_limit(3m)
-  tab = open_tab("/")
-  tab.click("Hypacrosaurus")
+  tab = open_dinosaur("Hypacrosaurus")
   expect last_placing().volume.round_to(3) == 0.45
   expect answer_volume(tab) == 0.45
   drag(tab, 0, 0, "e e e")
@@ -111,8 +107,7 @@ test "the herd answers from where the honk has left it, and louder as it comes c
 }
 
 test "a stray's herd doesn't answer after another tab has called up the next" {
-  first = open_tab("/")
-  first.click("Cornusaurus")
+  first = open_dinosaur("Cornusaurus")
   old_call = last_sound()
   second = open_tab("/")
   first.click("Honk!")
@@ -123,8 +118,7 @@ test "a stray's herd doesn't answer after another tab has called up the next" {
 
 test "however the herd changes after a honk, only the one on show is heard from then on" {
   set_time_limit(2m)
-  tab = open_tab("/")
-  tab.click("Cornusaurus")
+  tab = open_dinosaur("Cornusaurus")
   other = open_tab("/")
   other.click("Mute")
   tab.click("Honk!")

@@ -1,5 +1,6 @@
 import test_tabs { BrowserTab, css, open_blank_tab, open_tab }
-import ./player { begin_drag, drag, solve, tubes }
+import ./player { begin_drag, drag, open_dinosaur, solve }
+import ./screen { says, tubes, unheard }
 
 with test_tabs
 
@@ -19,8 +20,7 @@ test "a reload keeps the dinosaur, its pieces, and which herds were won" {
 }
 
 test "two tabs don't wipe out each other's work, by a drag or by Undo" {
-  first = open_tab("/")
-  first.click("Velafrons")
+  first = open_dinosaur("Velafrons")
   second = open_tab("/")
   drag(first, 0, 0, "e")
   begin_drag(first, 2, 0, "ne")
@@ -52,8 +52,7 @@ test "the game can be played when nothing can be saved" {
 }
 
 test "a stray stays until the next is asked for, which starts afresh" {
-  tab = open_tab("/")
-  tab.click("Cornusaurus")
+  tab = open_dinosaur("Cornusaurus")
   tab.click(css("#cell_0_0"))
   tapped = tab.name_of(css("#cell_0_0"))
   tab.reload()
@@ -69,8 +68,7 @@ test "a stray stays until the next is asked for, which starts afresh" {
 
 test "a stray that another tab calls up hasn't heard the honk that was made at the last one" {
   set_time_limit(2m)
-  first = open_tab("/")
-  first.click("Cornusaurus")
+  first = open_dinosaur("Cornusaurus")
   first.click("Honk!")
   second = open_tab("/")
   second.click(css("#cell_0_0"))
@@ -78,19 +76,16 @@ test "a stray that another tab calls up hasn't heard the honk that was made at t
   second.click("Next dinosaur")
   second.click("Leave it")
   expect first.texts(css(".story h2")) == ["Bombotitan"]
-  expect first.texts(css(".verdict p")) == ["The herd is 100 paces away. Honk to call it closer."]
+  expect says(first) == unheard
 }
 
-fn open_stray_with_work() -> BrowserTab {
-  tab = open_tab("/")
-  tab.click("Cornusaurus")
-  drag(tab, 1, -1, "ne ne e")
-  tab
-}
+// This brings the first stray's pieces to 10.
+fn begin_first_stray(tab: BrowserTab) { drag(tab, 1, -1, "ne ne e") }
 
 test "a double click on the last dinosaur's Next doesn't throw away the stray's tubes" {
   set_time_limit(2m)
-  tab = open_stray_with_work()
+  tab = open_dinosaur("Cornusaurus")
+  begin_first_stray(tab)
   solve(tab, "Parasaurolophus")
   tab.click("Honk!")
   tab.double_click("Next dinosaur")
@@ -99,7 +94,8 @@ test "a double click on the last dinosaur's Next doesn't throw away the stray's 
 
 test "no button loses a stray's tubes without a question or an Undo" {
   set_time_limit(3m)
-  tab = open_stray_with_work()
+  tab = open_dinosaur("Cornusaurus")
+  begin_first_stray(tab)
   pieces = css(".cell .trunk")
   groups = [".history", ".tools", ".calls", "header", ".levels", ".verdict", ".story form"]
 
@@ -138,7 +134,8 @@ test "Next asks nothing if the stray is untouched, or its herd has just come" {
 
 test "agreeing to leave one stray doesn't throw away the next, which another tab has begun" {
   set_time_limit(2m)
-  first = open_stray_with_work()
+  first = open_dinosaur("Cornusaurus")
+  begin_first_stray(first)
   first.click("Next dinosaur")
   second = open_tab("/")
   second.click("Next dinosaur")
@@ -172,7 +169,8 @@ test "another tab costs this one its drag and its Undo just when it changes this
     ("Cornusaurus", "Start over", true),
   )
 
-  first = open_stray_with_work()
+  first = open_dinosaur("Cornusaurus")
+  begin_first_stray(first)
   second = open_tab("/")
   begin_drag(first, 2, -2, "w")
   second.click(dinosaur)

@@ -1,5 +1,6 @@
 import test_tabs { css, open_tab, role }
-import ./player { begin_drag, solve, tubes }
+import ./player { begin_drag, open_dinosaur, solve }
+import ./screen { tubes }
 
 with test_tabs
 
@@ -17,8 +18,7 @@ test "a herd can be won with the keyboard alone" {
 }
 
 test "a cell says what's in it, as it's placed, turned, erased and brought back" {
-  tab = open_tab("/")
-  tab.click("Velafrons")
+  tab = open_dinosaur("Velafrons")
   cell = css("#cell_0_0")
   tab.press("t")
   tab.press_in(cell, "enter")

@@ -1,6 +1,7 @@
 // What a phone shows without scrolling.
 import test_tabs { BoundingBox, BrowserTab, becomes_true, css, open_tab, wait }
 import ./player { drag, go_to, show_step, solve }
+import ./screen { is_inside }
 
 with test_tabs
 
@@ -18,13 +19,6 @@ const cell_widths: List<(Str, F64, F64)> = [
   ("Parasaurolophus", 23.1, 30.0),
   ("Cornusaurus", 33.5, 36.0),
 ]
-
-pub fn is_inside(inner: BoundingBox, outer: BoundingBox) -> Bool {
-  outer.x <= inner.x
-    and outer.y <= inner.y
-    and inner.x + inner.width <= outer.x + outer.width
-    and inner.y + inner.height <= outer.y + outer.height
-}
 
 fn expect_words_to_fit(tab: BrowserTab) {
   parts = tab.bounding_boxes(css(".verdict > *"))

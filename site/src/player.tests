@@ -1,8 +1,15 @@
-// What a player does with the pointer, for the page's tests.
-import test_tabs { BrowserTab, css }
+// What a player does, for the page's tests.
+import test_tabs { BrowserTab, css, open_tab }
 import ./rules/answers
 import ./rules/hex { Cell }
 import ./rules/sketch { trail }
+
+// A fresh game, with this dinosaur on show.
+pub fn open_dinosaur(name: Str) -> BrowserTab {
+  tab = open_tab("/")
+  tab.click(name)
+  tab
+}
 
 pub fn point_at(tab: BrowserTab, cell: Cell) {
   tab.point_at(css(".board"), F64(cell.x) * 30.0, F64(cell.y) * 52.0)
@@ -32,9 +39,6 @@ pub fn solve(tab: BrowserTab, name: Str, answer: Int = 0) {
   tab.click(css(".levels [role=tab]", showing: name))
   for one in answers.to(name)[answer] { drag(tab, one.from.x, one.from.y, one.moves) }
 }
-
-// How many of the crest's pieces are drawn as "passage", "branch", "blocked" or "loose".
-pub fn tubes(tab: BrowserTab, role: Str) -> Int { tab.count(css(".cell .trunk.{role}")) }
 
 pub fn show_step(tab: BrowserTab) {
   tab.click("Hint")

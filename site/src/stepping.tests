@@ -1,27 +1,11 @@
 // Showing and taking a hint's steps on the page, and how that marks a win.
 import test_tabs { BrowserTab, css, open_tab, role }
-import ./player { begin_drag, drag, follow_steps, show_step, tubes }
-import ./rules/levels
+import ./player { begin_drag, drag, follow_steps, open_dinosaur, show_step }
+import ./screen { cells, says, tubes, unheard }
 
 with test_tabs
 
 const velafrons_answer = "e e nw e ne se sw"
-
-fn says(tab: BrowserTab) -> Text { tab.texts(css(".verdict [role=status]")).join("") }
-
-fn open_dinosaur(name: Str) -> BrowserTab {
-  tab = open_tab("/")
-  tab.click(name)
-  tab
-}
-
-// What each of its cells says that it holds, without the part that it plays in the airway.
-fn velafrons_cells(tab: BrowserTab) -> List<Text> {
-  levels.all[1].crest.hollow.keys().map(cell => {
-    name = tab.name_of(css("#cell_{cell.x}_{cell.y}")).replace(", marked as good", "")
-    if name.ends_with("empty") { name } else { "{name.cut_last(',').0}" }
-  })
-}
 
 fn win_velafrons(tab: BrowserTab) {
   drag(tab, 0, 0, velafrons_answer)
@@ -52,19 +36,24 @@ test "a step changes nothing until Do it, which is one step of Undo" {
   set_time_limit(2m)
   tab = open_dinosaur("Velafrons")
   drag(tab, 0, 0, "e e e")
-  before = velafrons_cells(tab)
+  before = cells(tab)
   show_step(tab)
   expect says(tab).ends_with("Row 1, cell 3: swap in a hairpin, open left and upper left.")
   expect tab.attribute(css(".step"), "transform") == "translate(120.0 0.0)"
   expect tab.attribute(css(".step .trunk"), "d") == "M -30.6 0.0 C -3.0 0.0 -1.5 -2.6 -15.3 -26.5"
-  expect velafrons_cells(tab) == before and tab.is_disabled("Redo")
+  expect cells(tab).map(cell => cell.replace(", marked as good", "")) == before
+  expect tab.is_disabled("Redo")
 
   tab.click("Do it")
-  expect velafrons_cells(tab).filter(cell => not before.has(cell))
-    == ["Row 1, cell 3: Hairpin, open left and upper left"]
+  expect cells(tab).filter(cell => not before.has(cell)) == [
+    "Row 1, cell 1: Bend, open right and lower left, blocked 1",
+    "Row 1, cell 2: Straight, open right and left, blocked 2",
+    "Row 1, cell 3: Hairpin, open left and upper left, blocked 3",
+    "Row 1, cell 4: Bend, open lower right and left, loose",
+  ]
   expect says(tab).starts_with("Everything so far fits. Keep going! Row 2, cell 2: lay a ")
   tab.click("Undo")
-  expect velafrons_cells(tab) == before and tab.count(css(".step, .verdict button")) == 0
+  expect cells(tab) == before and tab.count(css(".step, .verdict button")) == 0
   expect says(tab).starts_with("The herd is 100 paces away.")
   tab.click("Undo")
   expect tab.count(css(".cell .trunk")) == 0 and tab.is_disabled("Undo")
@@ -187,8 +176,7 @@ test "the next stray has no hint and no help, whichever tab calls it up" {
   tab = open_dinosaur("Cornusaurus")
   show_step(tab)
   (if each(true, false) { tab } else { open_tab("/") }).click("Next dinosaur")
-  expect says(tab) == "The herd is 100 paces away. Honk to call it closer."
-    and tab.count(css(".step")) == 0
+  expect says(tab) == unheard and tab.count(css(".step")) == 0
   drag(tab, 0, 0, "nw nw e e sw se ne se e")
   drag(tab, 0, -2, "ne e se se e")
   tab.click("Honk!")

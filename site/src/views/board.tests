@@ -1,15 +1,10 @@
 import test_tabs { BrowserTab, css, open_tab }
-import ../player { begin_drag, drag, point_at, solve, tap, tubes }
+import ../player { drag, open_dinosaur, point_at, solve, tap }
 import ../rules/hex { Side }
 import ../rules/levels
+import ../screen { chart, tubes }
 
 with test_tabs
-
-fn open_empty_crest() -> BrowserTab {
-  tab = open_tab("/")
-  tab.click("Velafrons")
-  tab
-}
 
 test "turning the hatchling's pieces lets the air through" {
   tab = open_tab("/")
@@ -31,13 +26,13 @@ test "the passage is numbered from the throat, and a branch from its fork" {
 }
 
 test "a tube is drawn between the sides that it joins" {
-  tab = open_empty_crest()
+  tab = open_dinosaur("Velafrons")
   drag(tab, 0, 0, "e ne")
   expect tab.attribute(css("#cell_2_0 .trunk"), "d") == "M -30.6 0.0 C -3.0 0.0 1.5 -2.6 15.3 -26.5"
 }
 
 test "a fast drag carves the cells that it skips, at any size of window" {
-  tab = open_empty_crest()
+  tab = open_dinosaur("Velafrons")
   tab.resize(each(1280, 390), 800)
   point_at(tab, Cell { x: 0, y: 0 })
   tab.pointer_down()
@@ -47,7 +42,7 @@ test "a fast drag carves the cells that it skips, at any size of window" {
 }
 
 test "pieces from the tray can be placed and erased" {
-  tab = open_empty_crest()
+  tab = open_dinosaur("Velafrons")
   for (label, x) in [("Bend", 0), ("Straight", 2), ("Straight", 4), ("Bend", 6)] {
     tab.click(label)
     tap(tab, x, 0)
@@ -63,7 +58,7 @@ test "pieces from the tray can be placed and erased" {
 }
 
 test "a whole drag is one step to undo, and so is starting over" {
-  tab = open_empty_crest()
+  tab = open_dinosaur("Velafrons")
   drag(tab, -1, 1, "ne e e e")
   tab.click("Start over")
   tab.click("Start over")
@@ -79,7 +74,7 @@ test "a whole drag is one step to undo, and so is starting over" {
 }
 
 test "a second finger is ignored, and an interrupted drag changes nothing" {
-  tab = open_empty_crest()
+  tab = open_dinosaur("Velafrons")
   tab.finger_down(css(".board"), 0.0, 0.0)
   tab.finger_move(css(".board"), 60.0, 0.0)
   tab.finger_down(css(".board"), 150.0, -52.0, finger: 2)
@@ -98,7 +93,7 @@ test "a tap or a drag beside the hatchling's finished passage leaves it whole" {
 }
 
 test "a branch that's pulled toward the bone doesn't turn the piece that it began at" {
-  tab = open_empty_crest()
+  tab = open_dinosaur("Velafrons")
   drag(tab, 0, 0, "e e e")
   drag(tab, 2, 0, "se")
   expect tubes(tab, "passage") == 4
@@ -132,21 +127,12 @@ test "a press that slips is still a tap, but one that's dragged off any edge is 
   }
 }
 
-// As in "You 7 units · 240 Hz", and then the line about dead ends.
-fn chart(tab: BrowserTab) -> List<Text> { tab.texts(css(".pitch.you, .sums")) }
-
 const no_dead_end = "Passage ÷ dead end = the overtone that it muffles"
-
-fn open_corythosaurus(passage: Str) -> BrowserTab {
-  tab = open_tab("/")
-  tab.click("Corythosaurus")
-  drag(tab, 0, 0, passage)
-  tab
-}
 
 test "a detour through a fossil lengthens the passage, and is one step to undo" {
   set_time_limit(2m)
-  tab = open_corythosaurus("ne e e e sw")
+  tab = open_dinosaur("Corythosaurus")
+  drag(tab, 0, 0, "ne e e e sw")
   for (x, moves, pitch) in [
     (5, "ne se", "You 7 units · 240 Hz"),
     (7, "nw sw", "You 7 units · 240 Hz"),
@@ -160,13 +146,14 @@ test "a detour through a fossil lengthens the passage, and is one step to undo" 
 }
 
 test "a detour that can't get through its fossil leaves the direct join" {
-  tab = open_corythosaurus("ne e e e sw")
+  tab = open_dinosaur("Corythosaurus")
+  drag(tab, 0, 0, "ne e e e sw")
   drag(tab, 1, -1, "se ne")
   expect chart(tab)[0] == "You 6 units · 280 Hz"
 }
 
 test "a detour through a gray piece lengthens the passage" {
-  tab = open_empty_crest()
+  tab = open_dinosaur("Velafrons")
   drag(tab, 0, 0, "ne e e se")
   tab.click("Straight")
   tap(tab, 4, -2)
@@ -176,17 +163,17 @@ test "a detour through a gray piece lengthens the passage" {
   expect chart(tab)[0] == "You 6 units · 280 Hz" and tubes(tab, "branch") == 0
 }
 
-// Carves a dead end of 3, and erases its last piece.
-fn open_erased_dead_end() -> BrowserTab {
-  tab = open_corythosaurus("ne e e se")
+// Carves a passage in Corythosaurus with a dead end of 3, and erases that one's last piece.
+fn leave_erased_tip(tab: BrowserTab) {
+  drag(tab, 0, 0, "ne e e se")
   drag(tab, 1, -1, "nw nw ne")
   tab.right_click(css("#cell_0_-4"))
   expect chart(tab)[1] == "Dead ends: 5 ÷ 2 ≈ 2.5"
-  tab
 }
 
 test "a tip that's left by erasing pushes back, and is one step to undo" {
-  tab = open_erased_dead_end()
+  tab = open_dinosaur("Corythosaurus")
+  leave_erased_tip(tab)
   drag(tab, -1, -3, "se")
   expect tab.is_visible("Row 4, cell 1: empty") and chart(tab)[1] == "Dead ends: 5 ÷ 1 = 5"
   tab.click("Undo")
@@ -194,7 +181,8 @@ test "a tip that's left by erasing pushes back, and is one step to undo" {
 }
 
 test "a tip from the tray pushes back, but a fossil doesn't" {
-  tab = open_erased_dead_end()
+  tab = open_dinosaur("Corythosaurus")
+  leave_erased_tip(tab)
   tab.click("Straight")
   tap(tab, 0, -4)
   expect chart(tab)[1] == "Dead ends: 5 ÷ 3 ≈ 1.7"

@@ -1,11 +1,10 @@
 import test_tabs { css, open_tab, role }
-import ../player { drag, solve }
+import ../player { drag, open_dinosaur, solve }
 
 with test_tabs
 
 test "a blocked crest shows only what the herd wants" {
-  tab = open_tab("/")
-  tab.click("Olorotitan")
+  tab = open_dinosaur("Olorotitan")
   expect tab.texts(css(".pitch"))
     == ["Herd 14 units · 120 Hz", "You No air reaches the nostril yet"]
   expect tab.texts(css(".hush + .name")) == ["×2", "×5", "×7"]
@@ -13,8 +12,7 @@ test "a blocked crest shows only what the herd wants" {
 }
 
 test "a wrong honk shows its pitch, and the overtones that are wrong either way" {
-  tab = open_tab("/")
-  tab.click("Hypacrosaurus")
+  tab = open_dinosaur("Hypacrosaurus")
   drag(tab, 0, 0, "ne se e e")
   drag(tab, 4, 0, "ne")
   expect tab.texts(css(".pitch")) == ["Herd 6 units · 280 Hz", "You 5 units · 336 Hz"]
@@ -37,8 +35,7 @@ test "each dead end has its sum, and a band at each note that it swallows" {
 }
 
 test "a dead end as long as the passage has its bands and numbers at the pitch, ×3, ×5 and ×7" {
-  tab = open_tab("/")
-  tab.click("Corythosaurus")
+  tab = open_dinosaur("Corythosaurus")
   drag(tab, 0, 0, "ne e e se")
   drag(tab, 1, -1, "nw nw ne e e")
   expect tab.texts(css(".notch")) == ["5", "5", "5", "5"] and tab.count(css(".band")) == 4

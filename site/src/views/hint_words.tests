@@ -1,21 +1,13 @@
 import test_tabs { BrowserTab, css, open_tab }
-import ../player { begin_drag, drag, solve, tap, tubes }
+import ../player { begin_drag, drag, open_dinosaur, solve, tap }
+import ../screen { says, tubes }
 
 with test_tabs
 
 const fits = "Everything so far fits. Keep going!"
 const good_for_three = "The route is good for 3 pieces, ending at row 1, cell 3."
 
-fn says(tab: BrowserTab) -> Text { tab.texts(css(".verdict [role=status]")).join("") }
-
 fn marks(tab: BrowserTab) -> Int { tab.count(css(".cell .mark")) }
-
-fn open_short_passage() -> BrowserTab {
-  tab = open_tab("/")
-  tab.click("Velafrons")
-  drag(tab, 0, 0, "e e e")
-  tab
-}
 
 test "the button and the key both give a hint, which neither moves the herd nor wins it" {
   set_time_limit(2m)
@@ -30,7 +22,8 @@ test "the button and the key both give a hint, which neither moves the herd nor 
 
 test "the good part of a route is marked, and its cells say so" {
   set_time_limit(2m)
-  tab = open_short_passage()
+  tab = open_dinosaur("Velafrons")
+  drag(tab, 0, 0, "e e e")
   tab.click("Hint")
   expect says(tab) == good_for_three and marks(tab) == 3
   for x in [0, 2, 4, 6] {
@@ -41,8 +34,7 @@ test "the good part of a route is marked, and its cells say so" {
 
 test "a passage of the right pitch is good only as far as it leaves room" {
   set_time_limit(2m)
-  tab = open_tab("/")
-  tab.click("Parasaurolophus")
+  tab = open_dinosaur("Parasaurolophus")
   drag(tab, 0, 0, "e nw w nw w w nw w nw e e se e e se e se e se")
   tab.click("Hint")
   expect says(tab) == "The route is good for 8 pieces, ending at row 4, cell 3." and marks(tab) == 8
@@ -50,8 +42,7 @@ test "a passage of the right pitch is good only as far as it leaves room" {
 
 test "a good passage is told apart from dead ends that need work" {
   set_time_limit(2m)
-  tab = open_tab("/")
-  tab.click("Corythosaurus")
+  tab = open_dinosaur("Corythosaurus")
   drag(tab, 0, 0, "e e nw w ne ne e sw se e sw")
   drag(tab, 5, -3, "nw w w se")
   drag(tab, 1, -1, "w ne nw sw")
@@ -61,8 +52,7 @@ test "a good passage is told apart from dead ends that need work" {
 
 test "asking in the middle of a drag counts the drag" {
   set_time_limit(2m)
-  tab = open_tab("/")
-  tab.click("Velafrons")
+  tab = open_dinosaur("Velafrons")
   begin_drag(tab, 0, 0, "e e e")
   tab.press("i")
   tab.pointer_up()
@@ -75,7 +65,8 @@ type Doing = tap | drag | undo | start_over | escape | honk | other_dinosaur | o
 
 test "a change, Escape, a honk or another dinosaur puts the hint away for good" {
   set_time_limit(3m)
-  tab = open_short_passage()
+  tab = open_dinosaur("Velafrons")
+  drag(tab, 0, 0, "e e e")
   tab.click("Hint")
   match each(Doing.tap, :drag, :undo, :start_over, :escape, :honk, :other_dinosaur, :other_tab) {
     :tap => tap(tab, 6, 0)
@@ -96,7 +87,8 @@ test "a change, Escape, a honk or another dinosaur puts the hint away for good" 
 
 test "the hint stays through whatever leaves the crest as it is" {
   set_time_limit(2m)
-  tab = open_short_passage()
+  tab = open_dinosaur("Velafrons")
+  drag(tab, 0, 0, "e e e")
   tab.click("Hint")
   for control in ["Hint", "Bend", "Hear the herd", "Velafrons"] { tab.click(control) }
   tab.press("ctrl+shift+z")

@@ -1,13 +1,12 @@
 import test_tabs { BrowserTab, css, open_tab }
-import ../player { drag, solve }
+import ../player { drag, open_dinosaur, solve }
 import ../rules/answers
 import ../rules/levels
+import ../screen { says, unheard }
 
 with test_tabs
 
 const signs_of_a_win = ".verdict.accepted, .verdict button, .herd.glad, .won"
-
-fn says(tab: BrowserTab) -> Text { tab.texts(css(".verdict p")).join("") }
 
 // The herd comes in from the upper right, and grows.
 data Stand { x: F64, y: F64, scale: F64 }
@@ -22,8 +21,7 @@ fn herd_stand(tab: BrowserTab) -> Stand {
 
 test "the herd comes closer with each better honk, and says what's still wrong" {
   set_time_limit(2m)
-  tab = open_tab("/")
-  tab.click("Hypacrosaurus")
+  tab = open_dinosaur("Hypacrosaurus")
   expect tab.attribute(css("g.herd"), "style") == "translate: 385px 182px; scale: 0.24;"
   tab.click("Honk!")
   expect says(tab).starts_with("The herd is 100 paces away. That was just a puff.")
@@ -55,7 +53,7 @@ test "every dinosaur can be won with the pointer" {
   tab = open_tab("/")
   for level in levels.all {
     solve(tab, level.name, answer: answers.to(level.name).size - 1)
-    expect says(tab) == "The herd is 100 paces away. Honk to call it closer."
+    expect says(tab) == unheard
     tab.click("Honk!")
     expect says(tab).starts_with("The herd knows you!")
     expect says(tab).contains("All eight are home") == (level.name == "Parasaurolophus")
@@ -116,15 +114,14 @@ test "a match wins that herd alone, and a wrong honk later sends it off but keep
   expect tab.count(css(signs_of_a_win)) == 1
   tab.click("Hatchling")
   tab.click("Hypacrosaurus (reunited)")
-  expect says(tab) == "The herd is 100 paces away. Honk to call it closer."
+  expect says(tab) == unheard
   tab.reload()
   expect tab.count(css(".won")) == 1 and tab.is_visible("Hypacrosaurus (reunited)")
 }
 
 test "even a distant herd is seen and said to be closer for each fault that's mended" {
   set_time_limit(2m)
-  tab = open_tab("/")
-  tab.click("Parasaurolophus")
+  tab = open_dinosaur("Parasaurolophus")
   var before = herd_stand(tab)
   for (passage, branch, paces) in [
     ("e ne se ne se", some("nw w"), "83.3"),
