@@ -1,6 +1,6 @@
 import test_tabs { css, open_tab, role }
-import ./player { begin_drag, open_dinosaur, solve }
-import ./screen { tubes }
+import ./player { begin_drag, carve_passage_of_five, open_dinosaur, solve }
+import ./screen { cell_at, tubes }
 
 with test_tabs
 
@@ -68,4 +68,31 @@ test "the guide explains hints and lists their key, and closing it leaves the hi
   expect tab.has_text(role(:dialog), "won with help") and tab.has_text(css(".shortcuts"), "Hint")
   tab.press("escape")
   expect not tab.is_visible(role(:dialog)) and tab.is_visible("Show me a step")
+}
+
+test "T goes round the seven tools" {
+  tab = open_tab("/")
+  for tool in ["Straight", "Bend", "Hairpin", "Fork", "Dead end", "Erase", "Carve"] {
+    tab.press("t")
+    expect tab.texts(css(".tools [aria-pressed=true]")) == [tool]
+  }
+}
+
+test "the arrows stop at the crest's edge, and Backspace empties any cell but a fossil's" {
+  tab = open_dinosaur("Corythosaurus")
+  carve_passage_of_five(tab)
+  tab.focus(cell_at(1, 2))
+  tab.press("down")
+  expect tab.is_focused(cell_at(1, 2))
+  tab.press("backspace")
+  expect tab.name_of(cell_at(1, 2)) == "Row 1, cell 2: empty"
+
+  tab.press("right")
+  fossil = tab.name_of(cell_at(1, 3))
+  expect tab.is_focused(cell_at(1, 3)) and fossil.contains("fossil")
+  tab.press("backspace")
+  expect tab.name_of(cell_at(1, 3)) == fossil
+
+  for _ in 0..3 { tab.press("left") }
+  expect tab.is_focused(cell_at(1, 1))
 }

@@ -3,6 +3,7 @@ import test_tabs { BrowserTab, css, open_tab }
 import ./rules/answers
 import ./rules/hex { Cell }
 import ./rules/sketch { trail }
+import ./screen { cell_at }
 
 // A fresh game, with this dinosaur on show.
 pub fn open_dinosaur(name: Str) -> BrowserTab {
@@ -23,16 +24,37 @@ pub fn tap(tab: BrowserTab, x: Int, y: Int, times: Int = 1) {
   }
 }
 
+fn press_through(tab: BrowserTab, way: [Cell]) {
+  point_at(tab, way[0])
+  tab.pointer_down()
+  for cell in way[1..] { point_at(tab, cell) }
+}
+
 // This leaves the pointer down.
 pub fn begin_drag(tab: BrowserTab, x: Int, y: Int, moves: Str) {
-  point_at(tab, Cell { x, y })
-  tab.pointer_down()
-  for cell in trail(Cell { x, y }, moves)[1..] { point_at(tab, cell) }
+  press_through(tab, trail(Cell { x, y }, moves))
 }
 
 pub fn drag(tab: BrowserTab, x: Int, y: Int, moves: Str) {
   begin_drag(tab, x, y, moves)
   tab.pointer_up()
+}
+
+// Each stop is a row and a cell in it, as the page counts them.
+pub fn drag_through(tab: BrowserTab, stops: [(Int, Int)]) {
+  press_through(tab, stops.map(((row, place)) => coordinates(tab, cell_at(row, place))))
+  tab.pointer_up()
+}
+
+fn coordinates(tab: BrowserTab, target: Str) -> Cell {
+  id = tab.attribute(target, "id") else panic("every cell has an id")
+  [x, y] = id.split('_').list().filter_map(part => part.to_int()) else panic("can't read {id}")
+  Cell { x, y }
+}
+
+// In Corythosaurus, this arches over the fossil in row 1.
+pub fn carve_passage_of_five(tab: BrowserTab) {
+  drag_through(tab, [(1, 2), (2, 3), (2, 4), (2, 5), (1, 5)])
 }
 
 pub fn solve(tab: BrowserTab, name: Str, answer: Int = 0) {

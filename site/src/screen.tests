@@ -7,6 +7,9 @@ pub const unheard = "The herd is 100 paces away. Honk to call it closer."
 // The herd's advice, or the hint that has taken its place.
 pub fn says(tab: BrowserTab) -> Text { tab.texts(css(".verdict [role=status]"))[0] }
 
+// The target for a cell, by its row from the bottom and its place from the left.
+pub fn cell_at(row: Int, place: Int) -> Text { css("[aria-label^='Row {row}, cell {place}:']") }
+
 // What each cell says that it holds, from the top row down.
 pub fn cells(tab: BrowserTab) -> List<Text> {
   count = tab.count(css(".cell"))

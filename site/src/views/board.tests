@@ -1,8 +1,8 @@
 import test_tabs { BrowserTab, css, open_tab }
-import ../player { drag, open_dinosaur, point_at, solve, tap }
+import ../player { carve_passage_of_five, drag, drag_through, open_dinosaur, point_at, solve, tap }
 import ../rules/hex { Side }
 import ../rules/levels
-import ../screen { chart, tubes }
+import ../screen { cell_at, cells, chart, tubes }
 
 with test_tabs
 
@@ -194,4 +194,60 @@ test "a tip from the tray pushes back, but a fossil doesn't" {
   drag(tab, 5, -1, "ne")
   drag(tab, 6, -2, "sw")
   expect tab.count(css("#cell_6_-2.fossil .trunk")) == 1 and tubes(tab, "passage") == 5
+}
+
+test "Undo goes back 200 steps, and no further" {
+  set_time_limit(5m)
+  tab = open_dinosaur("Velafrons")
+  (cell, bend) = (cell_at(3, 1), "Row 3, cell 1: Bend, open right and lower left, loose")
+  tab.click(cell)
+  expect tab.name_of(cell) == bend
+  for _ in 0..200 { tab.click(cell) }
+  for _ in 0..200 {
+    expect tab.is_enabled("Undo")
+    tab.click("Undo")
+  }
+
+  expect tab.is_disabled("Undo") and tab.name_of(cell) == bend
+}
+
+test "what changes nothing isn't a step to undo, and leaves Redo as it was" {
+  set_time_limit(2m)
+  tab = open_dinosaur("Corythosaurus")
+  (untouched, fossil) = (cells(tab), cell_at(1, 3))
+  carve_passage_of_five(tab)
+  tab.click("Undo")
+  tab.right_click(cell_at(3, 1))
+  tab.right_click(fossil)
+  tab.click("Start over")
+  expect cells(tab) == untouched and tab.is_disabled("Undo") and tab.is_enabled("Redo")
+  tab.click(fossil)
+  expect tab.is_enabled("Undo") and tab.is_disabled("Redo")
+}
+
+test "a drag carves even with a piece chosen, which stays chosen" {
+  set_time_limit(2m)
+  tab = open_dinosaur("Corythosaurus")
+  tab.click("Hairpin")
+  carve_passage_of_five(tab)
+  expect chart(tab)[0] == "You 5 units · 336 Hz"
+  expect tab.attribute("Hairpin", "aria-pressed") == "true"
+  carved = cells(tab)
+  tab.click("Start over")
+  tab.click("Carve")
+  carve_passage_of_five(tab)
+  expect cells(tab) == carved
+}
+
+test "two ways of the same length are one passage, and a dead end is measured from either" {
+  set_time_limit(2m)
+  tab = open_dinosaur("Corythosaurus")
+  drag_through(tab, [(1, 2), (2, 3), (2, 4), (3, 4), (2, 5), (1, 5)])
+  expect chart(tab) == ["You 6 units · 280 Hz", no_dead_end]
+  drag_through(tab, [(2, 3), (3, 3), (3, 4)])
+  expect chart(tab) == ["You 6 units · 280 Hz", no_dead_end]
+  for cell in [cell_at(2, 4), cell_at(3, 3)] { expect tab.name_of(cell).ends_with("passage 3") }
+  drag_through(tab, [(3, 3), (4, 2)])
+  expect chart(tab) == ["You 6 units · 280 Hz", "Dead ends: 6 ÷ 1 = 6"]
+  expect tab.texts(css("[aria-label$='muffled for you'] .name")) == ["×6"]
 }
