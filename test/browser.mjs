@@ -155,9 +155,11 @@ async function openTab(call, address) {
     await run(comeToRest)
   }
 
+  const waitFor = selector => run(middleOf, selector)
+
   async function load() {
     await send("Page.navigate", { url: address })
-    await run(middleOf, "main")
+    await waitFor("main")
   }
 
   // Gives `use` a second tab at the site, and then comes back to this one.
@@ -173,7 +175,8 @@ async function openTab(call, address) {
   const collectGarbage = () => send("HeapProfiler.collectGarbage")
   const screenshot = async clip => (await send("Page.captureScreenshot", { clip })).data
   return {
-    run, drag, click: drag, press, resize, scrollTo, prefer, slide, screenshot, reload: load, collectGarbage, inOtherTab,
+    drag, click: drag, press, slide, scrollTo,
+    run, waitFor, screenshot, resize, prefer, reload: load, collectGarbage, inOtherTab,
   }
 }
 

@@ -2,6 +2,7 @@
 // Measures contrast in pictures of the built game, since Stet's page tests can't force colors.
 import assert from "node:assert/strict"
 import { withTab } from "./browser.mjs"
+import { carve, choose, corythosaurus, passage } from "./player.mjs"
 
 // What's behind a drawing is found by hiding it. Forced colors don't let plain text be hidden, so
 // there it's the commonest color around the letters.
@@ -96,9 +97,8 @@ async function findFaults(tab, inks) {
 }
 
 await withTab(process.env.SITE, async tab => {
-  const carve = cells => tab.drag(...cells.split(" ").map(cell => `#cell_${cell} .socket`))
   const faults = new Set()
-  await tab.click(".levels [role=tab]:nth-child(4)")
+  await choose(tab, corythosaurus)
   for (const theme of ["light", "dark"]) {
     async function check(inks) {
       for (const fault of await findFaults(tab, inks)) faults.add(`In the ${theme} theme, ${fault}`)
@@ -112,9 +112,9 @@ await withTab(process.env.SITE, async tab => {
 
     // With no air, then with ×4 and ×6 ringing wrongly, and then with a dead end's bands.
     await check(everything)
-    await carve("0_0 1_-1 3_-1 5_-1 6_0")
+    await carve(tab, passage)
     await check(everything)
-    await carve("1_-1 0_-2 -1_-3 0_-4 2_-4")
+    await carve(tab, "1_-1 0_-2 -1_-3 0_-4 2_-4")
     await check(everything)
 
     // The pointer stays over each tool as it's chosen. Carve comes last.

@@ -4,6 +4,7 @@
 import assert from "node:assert/strict"
 import { setTimeout as sleep } from "node:timers/promises"
 import { withTab } from "./browser.mjs"
+import { carve, passage } from "./player.mjs"
 
 const count = (tab, selector) => tab.run(all => document.querySelectorAll(all).length, selector)
 const work = async tab => ({
@@ -12,7 +13,7 @@ const work = async tab => ({
 })
 
 await withTab(process.env.SITE, async (tab, crash) => {
-  await tab.drag(...["0_0", "1_-1", "3_-1", "5_-1", "6_0"].map(cell => `#cell_${cell} .socket`))
+  await carve(tab, passage)
   await tab.click(".calls .honk")
   await sleep(3000)
   assert.deepEqual(await work(tab), { passage: 5, wins: 1 }, "the hatchling wasn't won")

@@ -4,7 +4,8 @@
 import assert from "node:assert/strict"
 import { isDeepStrictEqual } from "node:util"
 import { withTab } from "./browser.mjs"
-import { carve, choose, corythosaurus, passage, readButtons, start, stray, velafrons } from "./screen.mjs"
+import { carve, choose, corythosaurus, doStep, passage, stray, velafrons } from "./player.mjs"
+import { readButtons, start } from "./screen.mjs"
 
 const faults = []
 
@@ -31,10 +32,6 @@ async function watch(tab, where) {
 
 const redo = ".history button:nth-child(2)"
 const startOver = ".history button:nth-child(3)"
-
-async function doStep(tab) {
-  for (const button of [".ask", ".show", ".do"]) await tab.click(button)
-}
 
 async function carveInOtherTab(tab) {
   await tab.inOtherTab(other => carve(other, "2_-2 4_-2"))

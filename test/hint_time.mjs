@@ -2,6 +2,7 @@
 // Times hints in the built game, since Stet's tests don't run the search as a browser does.
 import assert from "node:assert/strict"
 import { withTab } from "./browser.mjs"
+import { followSteps } from "./player.mjs"
 
 // A search that changed layouts to make their hints slower found nothing worse than these, among
 // the eight dinosaurs and the first 200 strays.
@@ -41,26 +42,13 @@ function saveOf({ number, name, pieces }) {
   return JSON.stringify({ last_open: 8, stray_number: number, work: { [name]: { pieces: placed } } })
 }
 
-// Asks for a hint and takes its steps. It gives each hint's words, and how long it took to come.
-async function followSteps() {
-  const hints = []
-  for (let button = ".ask"; document.querySelector(button); button = ".show, .do") {
-    const start = performance.now()
-    document.querySelector(button).click()
-    await new Promise(requestAnimationFrame)
-    const words = document.querySelector(".verdict p").textContent
-    hints.push({ words, milliseconds: Math.round(performance.now() - start) })
-  }
-
-  return hints
-}
-
 for (const stray of slowest) {
   await withTab(process.env.SITE, async tab => {
-    // With no newer save, the game goes on from this one.
+    // This is where earlier versions saved, and a game with no newer save goes on from it. How
+    // today's save is stored is up to Stet, so a script can't write that.
     await tab.run(save => localStorage.setItem("progress", save), saveOf(stray))
     await tab.reload()
-    const hints = await tab.run(followSteps)
+    const hints = await followSteps(tab)
     assert.match(hints[0].words, /The route is good/, "the slow layout wasn't loaded")
     assert.match(hints.at(-1).words, /so honk/)
     const longest = Math.max(...hints.map(hint => hint.milliseconds))

@@ -3,6 +3,7 @@
 // Speaker port, so this is all that checks the real speaker.
 import assert from "node:assert/strict"
 import { withTab } from "./browser.mjs"
+import { carve, choose, hypacrosaurus } from "./player.mjs"
 import { attachRecorder, measure } from "./recorder.mjs"
 
 // A honk lasts 1.2 seconds, and its last echo is 0.61 behind it.
@@ -27,25 +28,24 @@ await withTab(process.env.SITE, async tab => {
   const askHerd = press(".calls .ghost")
   const mute = press("[aria-label=Mute]")
   const awaitAnswer = () => tab.run(() => recorder.letTimePass(1.5))
-  const carve = cells => () => tab.drag(...cells.split(" ").map(cell => `#cell_${cell} .socket`))
 
-  const far = await hear(press("[role=tab]:has([data-tip=Hypacrosaurus])"))
+  const far = await hear(() => choose(tab, hypacrosaurus))
   expectHonk("the distant herd", far, herdsCall)
 
   const puff = await hear(honk, 1.4)
   assert.ok(puff?.loudness > 0.02, `a blocked crest's puff is ${JSON.stringify(puff)}`)
 
   // This passage is 5 units long, and its dead end is 1.
-  const toot = await hear(carve("0_0 1_-1 2_0 4_0 6_0"), 0.6)
+  const toot = await hear(() => carve(tab, "0_0 1_-1 2_0 4_0 6_0"), 0.6)
   assert.ok(toot?.seconds > 0.2, `the toot after carving is ${JSON.stringify(toot)}`)
-  await record(0.6, carve("1_-1 2_-2"))
+  await record(0.6, () => carve(tab, "1_-1 2_-2"))
   expectHonk("a wrong honk", await hear(honk), { hertz: 336, muffled: [5], side: "left" })
   const nearer = await hear(awaitAnswer)
   expectHonk("the herd's answer to it", nearer, herdsCall)
 
   // Now they're 6 and 2.
-  await record(0.6, carve("2_0 3_-1 4_0"))
-  await record(0.6, carve("2_-2 4_-2"))
+  await record(0.6, () => carve(tab, "2_0 3_-1 4_0"))
+  await record(0.6, () => carve(tab, "2_-2 4_-2"))
   expectHonk("the right honk", await hear(honk), { ...herdsCall, side: "left" })
   const arrived = await hear(awaitAnswer)
   expectHonk("the herd's answer to it", arrived, herdsCall)

@@ -3,7 +3,8 @@
 import assert from "node:assert/strict"
 import { isDeepStrictEqual } from "node:util"
 import { withTab } from "./browser.mjs"
-import { carve, choose, corythosaurus, passage, readPixels, start } from "./screen.mjs"
+import { carve, choose, corythosaurus, passage } from "./player.mjs"
+import { readPixels, start } from "./screen.mjs"
 
 const faults = []
 

@@ -3,7 +3,8 @@
 import assert from "node:assert/strict"
 import { isDeepStrictEqual } from "node:util"
 import { withTab } from "./browser.mjs"
-import { choose, commonest, corythosaurus, readButtons, readPixels, start, stray } from "./screen.mjs"
+import { choose, corythosaurus, goToStray, pictureAt, stray } from "./player.mjs"
+import { commonest, readButtons, readPixels, start } from "./screen.mjs"
 
 const faults = []
 
@@ -101,7 +102,7 @@ const screens = [
   ["with a hint", [".help .primary", ".ask"]],
   ["with a step", [".show"]],
   ["after a win", [...Array(hatchlingSteps).fill(".do"), ".honk", ".accepted p"]],
-  ["with a stray's hint", [`.levels [role=tab]:nth-child(${stray})`, ".ask"]],
+  ["with a stray's hint", [pictureAt(stray), ".ask"]],
   ["with a stray's step", [".show", ".do"]],
   ["when asked about leaving", [".next", "dialog[open] h2"]],
 ]
@@ -111,11 +112,7 @@ for (const theme of ["light", "dark"]) {
     const where = `In the ${theme} theme`
     await start(tab, { theme })
     await choose(tab, stray)
-    await tab.run(() => {
-      document.querySelector("input").value = 42
-      document.querySelector("input").dispatchEvent(new Event("input", { bubbles: true }))
-    })
-    await tab.click(".story form button")
+    await goToStray(tab, 42)
     await tab.click(".ask")
     await checkOutlines(tab, where, ".honk, form button, .next, .show")
     for (const button of [".story form button", ".show", ".next", ".honk"]) await checkFocus(tab, where, button)

@@ -1,12 +1,5 @@
 // Reads what's really on the screen, which isn't always what the page's styles say.
 
-export const carve = (tab, cells) => tab.drag(...cells.split(" ").map(cell => `#cell_${cell} .socket`))
-export const choose = (tab, place) => tab.click(`.levels [role=tab]:nth-child(${place})`)
-
-// Places in the row of dinosaurs, and the cells of a passage of 5 in Corythosaurus.
-export const [velafrons, corythosaurus, stray] = [2, 4, 9]
-export const passage = "0_0 1_-1 3_-1 5_-1 6_0"
-
 // Opens a fresh game, with colors forced from the start if there's a theme. The screen is dense
 // enough for a thin line to have pixels of its pure color.
 export async function start(tab, { theme, motion = "reduce", size = [1280, 800] }) {

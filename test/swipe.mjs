@@ -3,6 +3,7 @@
 // Stet's page tests can't ask what a finger would land on at each point of the window.
 import assert from "node:assert/strict"
 import { withTab } from "./browser.mjs"
+import { choose, goToStray, hatchling, stray, velafrons } from "./player.mjs"
 
 const phones = [[640, 280], [568, 260], [568, 320], [667, 331], [703, 340]]
 
@@ -10,24 +11,12 @@ const phones = [[640, 280], [568, 260], [568, 320], [667, 331], [703, 340]]
 const windows = [[320, 260], [390, 260], [480, 260], [704, 260], [704, 480], [320, 568], [704, 720]]
 
 // A stray's number sets which way it leans. Those that don't lean leave the least room.
-const strays = [1, 2, 3, 4]
+const strayNumbers = [1, 2, 3, 4]
 
 const scrolled = tab => tab.run(() => scrollY)
 
 function line(x, fromY, toY) {
   return Array.from({ length: 4 }, (_, step) => ({ x, y: fromY + ((toY - fromY) * step) / 3 }))
-}
-
-async function open(tab, dinosaur, stray = 1) {
-  await tab.run(index => document.querySelectorAll(".levels [role=tab]")[index].click(), dinosaur)
-  await tab.run(() => new Promise(requestAnimationFrame))
-  if (dinosaur < 8) return
-  await tab.run(number => {
-    document.querySelector("input").value = number
-    document.querySelector("input").dispatchEvent(new Event("input", { bubbles: true }))
-    document.querySelector(".stray-form button").click()
-    return new Promise(requestAnimationFrame)
-  }, stray)
 }
 
 // This runs in the page, and leaves `finger` there for the checks.
@@ -94,8 +83,7 @@ function addFinger() {
 
 async function checkFlick(tab) {
   await tab.resize(640, 280)
-  await open(tab, 0)
-  await tab.scrollTo(0)
+  await choose(tab, hatchling)
   await tab.slide(line(600, 205, 35), { rest: 0 })
   assert.ok((await scrolled(tab)) > 0, "the flick didn't move the page")
 
@@ -107,8 +95,7 @@ async function checkFlick(tab) {
   }
 }
 
-async function checkRoomToScroll(tab, dinosaur, stray) {
-  await open(tab, dinosaur, stray)
+async function checkRoomToScroll(tab) {
   for (const size of [...phones, ...windows]) {
     await tab.resize(...size)
     const where = `${await tab.run(() => document.querySelector("h2").textContent)} at ${size.join("×")}`
@@ -123,8 +110,7 @@ async function checkRoomToScroll(tab, dinosaur, stray) {
 // Swipes to the foot of the page and back, and has to pass every control each way.
 async function checkRoundTrip(tab, size, dinosaur) {
   await tab.resize(...size)
-  await open(tab, dinosaur)
-  await tab.scrollTo(0)
+  await choose(tab, dinosaur)
   for (const distance of [-200, 200]) {
     const reached = new Set()
     for (let last; last !== (last = await scrolled(tab)); ) {
@@ -141,7 +127,7 @@ async function checkRoundTrip(tab, size, dinosaur) {
 // A drag may also begin on the head, at the throat.
 async function checkCarving(tab, size) {
   await tab.resize(...size)
-  await open(tab, 1)
+  await choose(tab, velafrons)
   for (const first of [0, 1]) {
     const points = await tab.run(async () => {
       document.querySelector(".history > :last-child").click()
@@ -164,11 +150,20 @@ async function checkCarving(tab, size) {
 await withTab(process.env.SITE, async tab => {
   await tab.prefer({ "prefers-reduced-motion": "reduce" })
   await tab.run(addFinger)
-  for (let dinosaur = 0; dinosaur < 8; dinosaur++) await checkRoomToScroll(tab, dinosaur)
-  for (const stray of strays) await checkRoomToScroll(tab, 8, stray)
+  for (let dinosaur = hatchling; dinosaur < stray; dinosaur++) {
+    await choose(tab, dinosaur)
+    await checkRoomToScroll(tab)
+  }
+
+  await choose(tab, stray)
+  for (const number of strayNumbers) {
+    await goToStray(tab, number)
+    await checkRoomToScroll(tab)
+  }
+
   await checkFlick(tab)
   for (const size of [...phones, [320, 260], [704, 260]]) {
-    for (const dinosaur of [0, 8]) await checkRoundTrip(tab, size, dinosaur)
+    for (const dinosaur of [hatchling, stray]) await checkRoundTrip(tab, size, dinosaur)
     await checkCarving(tab, size)
   }
 })
