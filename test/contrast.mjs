@@ -3,6 +3,7 @@
 import assert from "node:assert/strict"
 import { withTab } from "./browser.mjs"
 import { carve, choose, corythosaurus, passage } from "./player.mjs"
+import { commonest, contrast, readPixels, readRestyled, start } from "./screen.mjs"
 
 // What's behind a drawing is found by hiding it. Forced colors don't let plain text be hidden, so
 // there it's the commonest color around the letters.
@@ -22,74 +23,58 @@ const everything = [
   block(".chart .units i"),
 ]
 
-// This runs in the page. It gives each match's contrast with the worst of the colors behind it.
-async function measure(selector, inked, bare) {
-  const origin = document.querySelector(".console").getBoundingClientRect()
-  const linear = part => (part <= 10 ? part / 3294.6 : ((part / 255 + 0.055) / 1.055) ** 2.4)
-  const light = ([red, green, blue]) => 0.2126 * linear(red) + 0.7152 * linear(green) + 0.0722 * linear(blue)
-  const ratio = (one, other) => (Math.max(one, other) + 0.05) / (Math.min(one, other) + 0.05)
-
-  // Gives a function that lists how light each pixel of a box is.
-  async function read(picture) {
-    const image = Object.assign(new Image(), { src: `data:image/png;base64,${picture}` })
-    await image.decode()
-    const canvas = new OffscreenCanvas(image.width, image.height).getContext("2d")
-    canvas.drawImage(image, 0, 0)
-    return ({ x, y, width, height }) => {
-      const box = [x - origin.x - 1, y - origin.y - 1, width + 2, height + 2]
-      const { data } = canvas.getImageData(...box.map(side => (side * image.width) / origin.width))
-      return Array.from({ length: data.length / 4 }, (_, at) => light(data.subarray(4 * at)))
+// This runs in the page. It gives a box around each drawing that matches, or each text in a match.
+async function findInk(selector, isDrawing) {
+  await new Promise(requestAnimationFrame)
+  const around = ({ x, y, width, height }) => ({ x: x - 1, y: y - 1, width: width + 2, height: height + 2 })
+  return [...document.querySelectorAll(selector)].flatMap(element => {
+    if (isDrawing) {
+      const name = element.textContent || element.closest("button, p, g").textContent
+      return [{ name, box: around(element.getBoundingClientRect()) }]
     }
-  }
 
-  const [front, back] = [await read(inked), bare && (await read(bare))]
-
-  function ofText(node) {
-    const range = new Range()
-    range.selectNode(node)
-    const colors = [...Map.groupBy(front(range.getBoundingClientRect()), color => color)]
-    const [behind] = colors.sort(([, one], [, other]) => other.length - one.length)[0]
-    return { name: node.data, contrast: Math.max(...colors.map(([color]) => ratio(color, behind))) }
-  }
-
-  // Edges are blurred, so only the strongest ink counts, on colors that are behind a tenth of it.
-  function ofDrawing(element) {
-    const box = element.getBoundingClientRect()
-    const behind = back(box)
-    const changed = front(box).flatMap((ink, at) => (ink === behind[at] ? [] : [[ink, behind[at]]]))
-    const contrasts = [...Map.groupBy(changed, ([, color]) => color).values()]
-      .filter(patch => patch.length >= changed.length / 10)
-      .map(patch => Math.max(...patch.map(pair => ratio(...pair))))
-    const name = element.textContent || element.closest("button, p, g").textContent
-    return { name, contrast: contrasts.length ? Math.min(...contrasts) : 1 }
-  }
-
-  const elements = [...document.querySelectorAll(selector)]
-  if (bare) return elements.map(ofDrawing)
-  const nodes = elements.flatMap(element => [...element.childNodes])
-  return nodes.filter(node => node instanceof Text && node.data.trim()).map(ofText)
+    return [...element.childNodes].filter(node => node instanceof Text && node.data.trim()).map(node => {
+      const range = new Range()
+      range.selectNode(node)
+      return { name: node.data, box: around(range.getBoundingClientRect()) }
+    })
+  })
 }
 
-async function picture(tab, style = "") {
-  const clip = await tab.run(css => {
-    document.adoptedStyleSheets = [new CSSStyleSheet()]
-    document.adoptedStyleSheets[0].replaceSync(css)
-    const { x, y, width, height } = document.querySelector(".console").getBoundingClientRect()
-    return { x, y, width, height, scale: 2 }
-  }, style)
+// Edges are blurred, so only the strongest ink counts.
+const strongest = (inks, behind) => Math.max(...[...new Set(inks)].map(ink => contrast(ink, behind)))
 
-  return tab.screenshot(clip)
+const contrastOfText = pixels => strongest(pixels, commonest(pixels))
+
+// A drawing is judged on the worst of the colors that are behind at least a tenth of it.
+function contrastOfDrawing(pixels, behind) {
+  const inked = [...pixels.keys()].filter(at => pixels[at] !== behind[at])
+  const contrasts = [...Map.groupBy(inked, at => behind[at])]
+    .filter(([, patch]) => patch.length >= inked.length / 10)
+    .map(([color, patch]) => strongest(patch.map(at => pixels[at]), color))
+  return contrasts.length ? Math.min(...contrasts) : 1
+}
+
+// This runs in the page. The tray and the chart are below the stage.
+function findControls() {
+  const y = Math.floor(document.querySelector(".console").getBoundingClientRect().y)
+  return { x: 0, y, width: innerWidth, height: innerHeight - y }
 }
 
 async function findFaults(tab, inks) {
+  const frame = await tab.run(findControls)
+  const groups = []
+  for (const ink of inks) groups.push({ ...ink, found: await tab.run(findInk, ink.selector, !!ink.hidden) })
+  const boxesOf = ({ found }) => found.map(({ box }) => box)
+  const shown = await readPixels(tab, groups.flatMap(boxesOf), frame)
   const faults = []
-  const inked = await picture(tab)
-  for (const { selector, least, hidden } of inks) {
-    const bare = hidden && (await picture(tab, `${selector} { ${hidden} }`))
-    const found = await tab.run(measure, selector, inked, bare)
+  for (const group of groups) {
+    const { selector, least, hidden, found } = group
     assert.ok(found.length > 0, `nothing matches ${selector}`)
-    for (const { name, contrast } of found) {
-      if (contrast < least) faults.push(`"${name}" (${selector}) has ${contrast.toFixed(1)}`)
+    const bare = hidden && (await readRestyled(tab, boxesOf(group), `${selector} { ${hidden} }`, frame))
+    for (const { name } of found) {
+      const ratio = bare ? contrastOfDrawing(shown.shift(), bare.shift()) : contrastOfText(shown.shift())
+      if (ratio < least) faults.push(`"${name}" (${selector}) has ${ratio.toFixed(1)}`)
     }
   }
 
@@ -98,17 +83,13 @@ async function findFaults(tab, inks) {
 
 await withTab(process.env.SITE, async tab => {
   const faults = new Set()
-  await choose(tab, corythosaurus)
   for (const theme of ["light", "dark"]) {
     async function check(inks) {
       for (const fault of await findFaults(tab, inks)) faults.add(`In the ${theme} theme, ${fault}`)
     }
 
-    await tab.prefer({
-      "forced-colors": "active",
-      "prefers-color-scheme": theme,
-      "prefers-reduced-motion": "reduce",
-    })
+    await start(tab, { theme })
+    await choose(tab, corythosaurus)
 
     // With no air, then with ×4 and ×6 ringing wrongly, and then with a dead end's bands.
     await check(everything)

@@ -4,7 +4,7 @@ import assert from "node:assert/strict"
 import { isDeepStrictEqual } from "node:util"
 import { withTab } from "./browser.mjs"
 import { carve, choose, corythosaurus, passage } from "./player.mjs"
-import { readPixels, start } from "./screen.mjs"
+import { readPixels, readRestyled, start } from "./screen.mjs"
 
 const faults = []
 
@@ -18,20 +18,12 @@ async function findNumbers() {
   })
 }
 
-// This runs in the page.
-function setStyle(css) {
-  document.adoptedStyleSheets = [new CSSStyleSheet()]
-  document.adoptedStyleSheets[0].replaceSync(css)
-}
-
 // Each number has to look just as it would with nothing but numbers in the chart. Gives their texts.
 async function checkNumbers(tab, where) {
   const numbers = await tab.run(findNumbers)
   const boxes = numbers.map(({ box }) => box)
   const shown = await readPixels(tab, boxes)
-  await tab.run(setStyle, ".chart svg :not(g, .notch circle, .notch text) { visibility: hidden }")
-  const alone = await readPixels(tab, boxes)
-  await tab.run(setStyle, "")
+  const alone = await readRestyled(tab, boxes, ".chart svg :not(g, .notch circle, .notch text) { visibility: hidden }")
   for (const [at, { text }] of numbers.entries()) {
     assert.ok(new Set(alone[at]).size > 1, `${where}, a "${text}" isn't drawn`)
     if (!isDeepStrictEqual(shown[at], alone[at])) faults.push(`${where}, the "${text}" of band ${at + 1} is covered`)

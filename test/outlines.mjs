@@ -4,16 +4,9 @@ import assert from "node:assert/strict"
 import { isDeepStrictEqual } from "node:util"
 import { withTab } from "./browser.mjs"
 import { choose, corythosaurus, goToStray, pictureAt, stray } from "./player.mjs"
-import { commonest, readButtons, readPixels, start } from "./screen.mjs"
+import { commonest, contrast, readButtons, readPixels, start } from "./screen.mjs"
 
 const faults = []
-
-function contrast(...colors) {
-  const linear = part => (part <= 10 ? part / 3294.6 : ((part / 255 + 0.055) / 1.055) ** 2.4)
-  const light = ([red, green, blue]) => 0.2126 * linear(red) + 0.7152 * linear(green) + 0.0722 * linear(blue)
-  const lights = colors.map(color => light(color.split(",").map(Number)) + 0.05)
-  return Math.max(...lights) / Math.min(...lights)
-}
 
 // This runs in the page.
 async function findShown(selector) {

@@ -12,26 +12,52 @@ export async function start(tab, { theme, motion = "reduce", size = [1280, 800] 
   await tab.reload()
 }
 
-// Takes one picture, and lists the colors of each box's pixels, as in "96,0,0".
-export async function readPixels(tab, boxes) {
-  return tab.run(
-    async (picture, boxes) => {
-      const image = Object.assign(new Image(), { src: `data:image/png;base64,${picture}` })
-      await image.decode()
-      const canvas = new OffscreenCanvas(image.width, image.height).getContext("2d", { willReadFrequently: true })
-      canvas.drawImage(image, 0, 0)
-      return boxes.map(({ x, y, width, height }) => {
-        const { data } = canvas.getImageData(...[x, y, width, height].map(side => side * devicePixelRatio))
-        return Array.from({ length: data.length / 4 }, (_, at) => data.subarray(4 * at, 4 * at + 3).join())
-      })
-    },
-    await tab.screenshot(),
-    boxes,
-  )
+// This runs in the page. Each box comes back as one text, which is much quicker to send than a list.
+async function cutOut(picture, boxes) {
+  const image = Object.assign(new Image(), { src: `data:image/png;base64,${picture}` })
+  await image.decode()
+  const canvas = new OffscreenCanvas(image.width, image.height).getContext("2d", { willReadFrequently: true })
+  canvas.drawImage(image, 0, 0)
+  return boxes.map(({ x, y, width, height }) => {
+    const { data } = canvas.getImageData(...[x, y, width, height].map(side => side * devicePixelRatio))
+    const colors = []
+    for (let at = 0; at < data.length; at += 4) colors.push(`${data[at]},${data[at + 1]},${data[at + 2]}`)
+    return colors.join(" ")
+  })
+}
+
+// Takes one picture, and lists the colors of each box's pixels, as in "96,0,0". It's quicker with a
+// `frame`, which is a box of whole pixels that has all the others in it.
+export async function readPixels(tab, boxes, frame) {
+  const inPicture = frame ? boxes.map(box => ({ ...box, x: box.x - frame.x, y: box.y - frame.y })) : boxes
+  const texts = await tab.run(cutOut, await tab.screenshot(frame && { ...frame, scale: 1 }), inPicture)
+  return texts.map(text => text.split(" "))
+}
+
+// This runs in the page.
+function setStyle(css) {
+  document.adoptedStyleSheets = [new CSSStyleSheet()]
+  document.adoptedStyleSheets[0].replaceSync(css)
+}
+
+// Reads the boxes as they would look with a style added, such as one that hides something.
+export async function readRestyled(tab, boxes, css, frame) {
+  await tab.run(setStyle, css)
+  const pixels = await readPixels(tab, boxes, frame)
+  await tab.run(setStyle, "")
+  return pixels
 }
 
 export function commonest(pixels) {
   return [...Map.groupBy(pixels, color => color).values()].sort((one, other) => other.length - one.length)[0]?.[0]
+}
+
+// The contrast of two colors as WCAG defines it, from 1 to 21.
+export function contrast(...colors) {
+  const linear = part => (part <= 10 ? part / 3294.6 : ((part / 255 + 0.055) / 1.055) ** 2.4)
+  const light = ([red, green, blue]) => 0.2126 * linear(red) + 0.7152 * linear(green) + 0.0722 * linear(blue)
+  const lights = colors.map(color => light(color.split(",").map(Number)) + 0.05)
+  return Math.max(...lights) / Math.min(...lights)
 }
 
 // This runs in the page. A button's outline is looked for along its top.
