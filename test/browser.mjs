@@ -104,15 +104,18 @@ async function openTab(call, address) {
   }
 
   // Each stop is a selector or a point.
-  async function drag(...stops) {
+  async function dragWith(button, stops) {
     const points = []
     for (const stop of stops) points.push(typeof stop === "string" ? await run(middleOf, stop) : stop)
     const mouse = (type, point) =>
-      send("Input.dispatchMouseEvent", { type, ...point, button: "left", clickCount: 1 })
+      send("Input.dispatchMouseEvent", { type, ...point, button, clickCount: 1 })
     await mouse("mousePressed", points[0])
     for (const point of points.slice(1)) await mouse("mouseMoved", point)
     await mouse("mouseReleased", points.at(-1))
   }
+
+  const drag = (...stops) => dragWith("left", stops)
+  const rightDrag = (...stops) => dragWith("right", stops)
 
   // Presses a key on whatever has the focus, as in "Tab" or "Ctrl+Shift+Z".
   async function press(keys) {
@@ -175,7 +178,7 @@ async function openTab(call, address) {
   const collectGarbage = () => send("HeapProfiler.collectGarbage")
   const screenshot = async clip => (await send("Page.captureScreenshot", { clip })).data
   return {
-    drag, click: drag, press, slide, scrollTo,
+    drag, rightDrag, click: drag, press, slide, scrollTo,
     run, waitFor, screenshot, resize, prefer, reload: load, collectGarbage, inOtherTab,
   }
 }

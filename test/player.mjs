@@ -11,6 +11,7 @@ export const pictureAt = place => `.levels [role=tab]:nth-child(${place})`
 const sockets = cells => cells.split(" ").map(cell => `#cell_${cell} .socket`)
 
 export const carve = (tab, cells) => tab.drag(...sockets(cells))
+export const erase = (tab, cells) => tab.rightDrag(...sockets(cells))
 
 export async function choose(tab, place) {
   await tab.scrollTo(0)
