@@ -1,22 +1,33 @@
-// Carving, which picks and turns the pieces that it takes to lead a tube from cell to cell.
+// The changes that a player's carving is made of: joining two cells, parting them, and pushing back
+// a tip.
 import ./airway
-import ./crest { nostril, throat }
+import ./crest { nostril }
 import ./hex { Cell, Side }
 import ./layout { Layout }
-import ./piece { Piece }
+import ./piece
+import ./shaping
 
-// Joins a cell to its neighbor, or gives none if either can't open that way. If the cell is a
-// fossil, it stays open on the side that the tube was `entered_by`, and may give up any other
-// joins that it made `by_chance`.
-pub fn joined(
-  layout: Layout,
-  cell: Cell,
-  side: Side,
-  entered_by: Side? = none,
-  by_chance: [Side] = [],
-) -> Layout? {
-  near_half = try opened(layout, cell, side, entered_by, by_chance)
-  opened(near_half, cell.neighbor(side), side.opposite(), none, [])
+// How a drag came into a cell: by which side, and the layout just before it did.
+pub data Entry { side: Side, before: read Layout }
+
+// Joins a cell to its neighbor, or gives none if either can't open that way. The cell has an
+// `entry` if a drag is passing through it.
+pub fn joined(layout: Layout, cell: Cell, side: Side, entry: Entry? = none) -> Layout? {
+  next = cell.neighbor(side)
+  half = try shaping.opened(layout, cell, side, join => fossil_keeps(layout, cell, join, entry))
+  shaping.opened(half, next, side.opposite(), join => fossil_keeps(layout, next, join, none))
+}
+
+// Whether a fossil that's turned to fit has to keep the join that it has on this side.
+fn fossil_keeps(layout: Layout, cell: Cell, side: Side, entry: Entry?) -> Bool {
+  match entry {
+    // The drag came in this way.
+    some(it) if side == it.side => true
+    // It only happened to make this join, as it was turned to let the drag in.
+    some(it) if not it.before.joins(cell, side) => false
+    // Two fossils can line up by chance too.
+    else => not layout.is_fossil(cell.neighbor(side))
+  }
 }
 
 // Closes both halves of a join, though a fossil stays open. A piece with no opening left is
@@ -49,51 +60,4 @@ pub fn close(edit layout: Layout, cell: Cell, side: Side) {
 // Whether a change stops air that used to reach the nostril, as turning a fossil to fit can.
 pub fn blocks_passage(before: Layout, after: Layout) -> Bool {
   airway.reaches(before, nostril) and not airway.reaches(after, nostril)
-}
-
-fn opened(
-  take layout: Layout,
-  cell: Cell,
-  side: Side,
-  entered_by: Side?,
-  by_chance: [Side],
-) -> Layout? {
-  if layout.opens(cell, side) { return layout }
-  if not layout.crest.hollow.has(cell) { return none }
-  fitted = if layout.is_fossil(cell) {
-    try turned_fossil(layout, cell, side, entered_by, by_chance)
-  } else {
-    try piece.opening(Side.all.filter(other => other == side or is_needed(layout, cell, other)))
-  }
-
-  layout.put(cell, fitted)
-  layout
-}
-
-// A carved piece keeps its joins and drops its loose ends. Beside the throat or the nostril, it
-// joins that too, so a drag needn't begin or end exactly there.
-fn is_needed(layout: Layout, cell: Cell, side: Side) -> Bool {
-  next = cell.neighbor(side)
-  layout.joins(cell, side)
-    or ((next == throat or next == nostril) and layout.opens(next, side.opposite()))
-}
-
-// A fossil may be turned away from another fossil, since two of them can line up by chance.
-fn turned_fossil(
-  layout: Layout,
-  cell: Cell,
-  side: Side,
-  entered_by: Side?,
-  by_chance: [Side],
-) -> Piece? {
-  fossil = try layout.pieces.get(cell)
-  joins = layout.joined_sides(cell)
-  needed = joins.filter(other => {
-    entered_by == other or not (by_chance.has(other) or layout.is_fossil(cell.neighbor(other)))
-  })
-
-  Side.all
-    .map(facing => Piece { ..fossil, facing })
-    .filter(turned => turned.opens(side) and needed.all(other => turned.opens(other)))
-    .max_by(turned => joins.count(other => turned.opens(other)))
 }

@@ -2,11 +2,11 @@
 // really carved in that crest, so there's always an answer.
 import random
 import ./airway
-import ./carving
 import ./crest { Crest, nostril, throat }
 import ./hex { Cell, Side }
 import ./layout { Layout }
 import ./levels { Level }
+import ./shaping
 import ./voice
 
 const crest_size = 25
@@ -116,19 +116,30 @@ fn add_fossils(edit chance: random.Rng, edit crest: Crest, tubes: [List<Cell>]) 
   for cell in cells[..fossil_count] { crest.add_fossil(cell, pieces[cell].shape) }
 }
 
-// A save has only a stray's number, so this mustn't follow changes to what a player's drag does.
+// A save has only a stray's number, so this must always give what it does now. That's why it
+// doesn't use carving.stet, which changes with what a player's drag does.
 fn carve(crest: Crest, tubes: [List<Cell>]) -> Layout {
   var layout = Layout(crest)
   for tube in tubes {
     var tip = tube[0], entered_by: Side? = none
     for cell in tube {
       side = tip.side_toward(cell) else continue
-      layout = carving.joined(copy layout, tip, side, entered_by: entered_by) else continue
+      layout = led_on(layout, tip, side, entered_by) else continue
       (tip, entered_by) = (cell, side.opposite())
     }
   }
 
   layout
+}
+
+// A fossil keeps the join that the tube came in by, and any other that isn't to a fossil.
+fn led_on(layout: Layout, cell: Cell, side: Side, entered_by: Side?) -> Layout? {
+  next = cell.neighbor(side)
+  half = try shaping.opened(layout, cell, side, join => {
+    entered_by == join or not layout.is_fossil(cell.neighbor(join))
+  })
+
+  shaping.opened(half, next, side.opposite(), join => not layout.is_fossil(next.neighbor(join)))
 }
 
 fn neighbors(cell: Cell) -> List<Cell> { Side.all.map(side => cell.neighbor(side)) }

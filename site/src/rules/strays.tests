@@ -28,7 +28,7 @@ fn traits(stray: Level) -> List<Int> {
   cells + [stray.call.length] + stray.call.muffled.keys().sorted()
 }
 
-// A save has only a stray's number. So a change to the search, or to the carving that it uses,
+// A save has only a stray's number. So a change to the search, or to shaping.stet,
 // would put a player's tubes and win on another puzzle.
 test "the strays are the same as those that players have saved" {
   set_time_limit(2m)

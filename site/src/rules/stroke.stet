@@ -1,5 +1,5 @@
 // One drag of the pointer through the crest.
-import ./carving
+import ./carving { Entry }
 import ./crest { throat }
 import ./flow
 import ./hex { Cell, Side }
@@ -53,18 +53,13 @@ fn Stroke.carved(self, side: Side) -> Layout? {
   if parted.joins(next, back) and not detoured.joins(next, back) { none } else { detoured }
 }
 
-// A fossil that was turned to let the drag in isn't held by whatever else it then happened to meet.
 fn Stroke.led_on(self, layout: Layout, side: Side) -> Layout? {
-  cell = @tip().cell
-  before = @previous() else return carving.joined(layout, cell, side)
-  by_chance = layout.joined_sides(cell).filter(other => not before.layout.joins(cell, other))
-  carving.joined(
-    layout,
-    cell,
-    side,
-    entered_by: cell.side_toward(before.cell),
-    by_chance: by_chance,
-  )
+  carving.joined(layout, @tip().cell, side, entry: @entry())
+}
+
+fn Stroke.entry(self) -> Entry? {
+  previous = try @previous()
+  Entry { side: try @tip().cell.side_toward(previous.cell), before: previous.layout }
 }
 
 // A drag that leaves a tube and rejoins it at the very next piece is meant as a detour. The air
