@@ -1,5 +1,4 @@
-// The changes that a player's carving is made of: joining two cells, parting them, and pushing back
-// a tip.
+// The changes that a player's carving is made of: leading on, a detour, and pushing back a tip.
 import ./airway
 import ./crest { nostril }
 import ./hex { Cell, Side }
@@ -14,8 +13,8 @@ pub data Entry { side: Side, before: read Layout }
 // `entry` if a drag is passing through it.
 pub fn joined(layout: Layout, cell: Cell, side: Side, entry: Entry? = none) -> Layout? {
   next = cell.neighbor(side)
-  half = try shaping.opened(layout, cell, side, join => fossil_keeps(layout, cell, join, entry))
-  shaping.opened(half, next, side.opposite(), join => fossil_keeps(layout, next, join, none))
+  half = try shaping.opened(layout, cell, side, other => fossil_keeps(layout, cell, other, entry))
+  shaping.opened(half, next, side.opposite(), other => fossil_keeps(layout, next, other, none))
 }
 
 // Whether a fossil that's turned to fit has to keep the join that it has on this side.
@@ -30,20 +29,34 @@ fn fossil_keeps(layout: Layout, cell: Cell, side: Side, entry: Entry?) -> Bool {
   }
 }
 
+// Joins a cell to its neighbor, in place of the join that the neighbor has on its `shortcut` side.
+pub fn detoured(layout: Layout, cell: Cell, side: Side, shortcut: Side, entry: Entry?) -> Layout? {
+  next = cell.neighbor(side)
+  cut = parted(layout, next, shortcut)
+  rejoined = try joined(cut, cell, side, entry: entry)
+
+  // Two fossils can't be parted, and the second mustn't be turned away from the first instead.
+  if cut.joins(next, shortcut) and not rejoined.joins(next, shortcut) { none } else { rejoined }
+}
+
 // Closes both halves of a join, though a fossil stays open. A piece with no opening left is
 // removed.
-pub fn parted(take layout: Layout, cell: Cell, side: Side) -> Layout {
+fn parted(take layout: Layout, cell: Cell, side: Side) -> Layout {
   close(edit layout, cell, side)
   close(edit layout, cell.neighbor(side), side.opposite())
   layout
 }
 
-// Takes out the last piece of a tube, if this is that piece and its one join. It can have any
-// shape, except that a gray tube only has a tip where it ends in a Dead end.
-pub fn pushed_back(layout: Layout, cell: Cell, side: Side) -> Layout? {
-  last = try layout.pieces.get(cell)
-  if layout.is_fossil(cell) or layout.joined_sides(cell) != [side] { return none }
-  if last.shape != :dead_end and not airway.reaches(layout, cell) { return none }
+// Whether this is the last piece of a tube, and its one join. It can have any shape, except that a
+// gray tube only has a tip where it ends in a Dead end.
+pub fn can_push_back(layout: Layout, cell: Cell, side: Side) -> Bool {
+  last = layout.pieces.get(cell) else return false
+  not layout.is_fossil(cell)
+    and layout.joined_sides(cell) == [side]
+    and (last.shape == :dead_end or airway.reaches(layout, cell))
+}
+
+pub fn pushed_back(layout: Layout, cell: Cell, side: Side) -> Layout {
   var shorter = parted(layout, cell, side)
   shorter.remove(cell)
   shorter

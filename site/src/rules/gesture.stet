@@ -21,11 +21,7 @@ pub fn Gesture.move_to(edit self, cell: Cell) {
   }
 
   match edit self {
-    :carving(stroke) => {
-      var further = copy stroke
-      further.move_to(cell)
-      if not further.blocks_passage() { stroke = further }
-    }
+    :carving(stroke) => stroke.move_to(cell)
     :erasing(layout) => Tool.erase.tap(edit layout, cell)
     :tapping(_, _, _) => {}
   }

@@ -135,11 +135,11 @@ fn carve(crest: Crest, tubes: [List<Cell>]) -> Layout {
 // A fossil keeps the join that the tube came in by, and any other that isn't to a fossil.
 fn led_on(layout: Layout, cell: Cell, side: Side, entered_by: Side?) -> Layout? {
   next = cell.neighbor(side)
-  half = try shaping.opened(layout, cell, side, join => {
-    entered_by == join or not layout.is_fossil(cell.neighbor(join))
+  half = try shaping.opened(copy layout, cell, side, other => {
+    entered_by == other or not layout.is_fossil(cell.neighbor(other))
   })
 
-  shaping.opened(half, next, side.opposite(), join => not layout.is_fossil(next.neighbor(join)))
+  shaping.opened(half, next, side.opposite(), other => not layout.is_fossil(next.neighbor(other)))
 }
 
 fn neighbors(cell: Cell) -> List<Cell> { Side.all.map(side => cell.neighbor(side)) }

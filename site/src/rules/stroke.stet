@@ -1,4 +1,4 @@
-// One drag of the pointer through the crest.
+// One drag of the pointer through the crest. It never blocks a passage that worked when it began.
 import ./carving { Entry }
 import ./crest { throat }
 import ./flow
@@ -7,6 +7,10 @@ import ./layout { Layout }
 
 // A cell that the drag has reached, and the layout as it was just then.
 type Stop { cell: Cell, layout: Layout }
+
+// What a step to the next cell is meant to do. A detour closes that cell's join on the `shortcut`
+// side.
+type Intent = push_back | detour(shortcut: Side) | lead_on
 
 pub type Stroke { start: Stop, later: List<Stop> = [] }
 
@@ -22,8 +26,6 @@ fn Stroke.previous(self) -> read Stop? {
 
 pub fn Stroke.layout(self) -> read Layout { @tip().layout }
 
-pub fn Stroke.blocks_passage(self) -> Bool { carving.blocks_passage(@start.layout, @layout()) }
-
 fn Stroke.cells(self) -> List<Cell> { [@start.cell] + @later.map(stop => stop.cell) }
 
 // Carves on to a neighboring cell, if that can be done. Going back a cell takes that step back.
@@ -35,26 +37,22 @@ pub fn Stroke.move_to(edit self, cell: Cell) {
 
   side = @tip().cell.side_toward(cell) else return
   layout = @carved(side) else return
-  @later.push(Stop { cell, layout })
+  if not carving.blocks_passage(@start.layout, layout) { @later.push(Stop { cell, layout }) }
+}
+
+fn Stroke.intent(self, side: Side) -> Intent {
+  Stop { cell, layout } = @tip()
+  if carving.can_push_back(layout, cell, side) { return :push_back }
+  if @shortcut_at(cell.neighbor(side)) is some(shortcut) { :detour(shortcut) } else { :lead_on }
 }
 
 fn Stroke.carved(self, side: Side) -> Layout? {
   Stop { cell, layout } = @tip()
-
-  // A dead end that's pushed back along its tube shortens it. Any other tube is just followed.
-  if carving.pushed_back(layout, cell, side) is some(shorter) { return shorter }
-
-  next = cell.neighbor(side)
-  back = @shortcut_at(next) else return @led_on(layout, side)
-  parted = carving.parted(layout, next, back)
-  detoured = try @led_on(parted, side)
-
-  // Two fossils can't be parted, and the second mustn't be turned away from the first instead.
-  if parted.joins(next, back) and not detoured.joins(next, back) { none } else { detoured }
-}
-
-fn Stroke.led_on(self, layout: Layout, side: Side) -> Layout? {
-  carving.joined(layout, @tip().cell, side, entry: @entry())
+  match @intent(side) {
+    :push_back => carving.pushed_back(layout, cell, side)
+    :detour(shortcut) => carving.detoured(layout, cell, side, shortcut, @entry())
+    :lead_on => carving.joined(layout, cell, side, entry: @entry())
+  }
 }
 
 fn Stroke.entry(self) -> Entry? {

@@ -59,8 +59,19 @@ test "a drag turns a fossil to fit, and stops where no turn would" {
 }
 
 test "a drag into the side of a fossil doesn't wrench it out of its passage" {
-  layout = dragged(Layout(Crest.from_picture("  . . .\n . S . .\nT")), throat, "ne e e e")
+  // The second is unfinished, so the rule against blocking a passage doesn't protect it.
+  moves = each("ne e e e", "ne e e")
+  layout = dragged(Layout(Crest.from_picture("  . . .\n . S . .\nT")), throat, moves)
   expect dragged(layout, Cell { x: 3, y: -1 }, "sw") == layout
+}
+
+test "a stroke turns a fossil away from other fossils, unless that blocks the passage" {
+  (moves, is_turned) = each(("ne ne e e", true), ("ne ne e e se", false))
+  layout = dragged(Layout(Crest.from_picture("  B S B\n . . . .\nT")), throat, moves)
+  straight = Cell { x: 3, y: -1 }
+  var stroke = Stroke(layout, second)
+  stroke.move_to(straight)
+  expect (stroke.layout().pieces[straight] != layout.pieces[straight]) == is_turned
 }
 
 test "a fossil isn't turned away from the fossil that the drag came through" {
