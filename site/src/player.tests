@@ -2,7 +2,7 @@
 import test_tabs { BrowserTab, css, open_tab }
 import ./rules/answers
 import ./rules/hex { Cell }
-import ./rules/sketch { trail }
+import ./rules/play { trail }
 import ./screen { cell_at }
 
 // A fresh game, with this dinosaur on show.

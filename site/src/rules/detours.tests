@@ -2,11 +2,10 @@
 import random
 import ./airway
 import ./crest { Crest, nostril, throat }
-import ./gesture { Gesture }
 import ./hex { Cell, Side }
 import ./layout { Layout }
 import ./piece { Piece }
-import ./sketch { dragged, trail }
+import ./play { dragged, dragged_through, is_joined, trail }
 
 const room = Crest.from_picture("""
    . . . . . .
@@ -24,13 +23,9 @@ fn one_of<T: Copy>(edit chance: random.Rng, choices: [T]) -> T {
   choices[chance.below(choices.size)]
 }
 
-fn are_joined(layout: Layout, from: Cell, to: Cell) -> Bool {
-  from.side_toward(to) is some(side) and layout.joins(from, side)
-}
-
 // Some of the passage's pieces have openings to spare, and nothing else gets air. Any piece may be
 // a fossil. One time in four the first is left out, so that the whole tube is gray.
-fn muddle(edit chance: random.Rng) -> Layout {
+fn cluttered_passage(edit chance: random.Rng) -> Layout {
   var layout = dragged(Layout(room), passage[0], route)
   for cell in room.hollow {
     if chance.below(3) == 0 { continue }
@@ -47,9 +42,9 @@ fn muddle(edit chance: random.Rng) -> Layout {
     if chance.below(3) == 0 { crest.fossils[cell] = one }
   }
 
-  var muddled = Layout(crest)
-  for cell, one in layout.pieces { muddled.put(cell, one) }
-  muddled
+  var cluttered = Layout(crest)
+  for cell, one in layout.pieces { cluttered.put(cell, one) }
+  cluttered
 }
 
 // A way from one piece of the passage round to the next, if this walk finds one.
@@ -85,11 +80,8 @@ type Outcome = through_empty_cells | through_gray_piece | through_fossil | stopp
 
 fn try_detour(before: Layout, way: [Cell]) -> Outcome {
   (left, rejoined) = (way[0], way[way.size - 1])
-  var gesture = Gesture.tapping(:carve, before, left)
-  for cell in way { gesture.move_to(cell) }
-  after = gesture.outcome()
-  is_through =
-    List.filled_by(way.size - 1, at => are_joined(after, way[at], way[at + 1])).all(it => it)
+  after = dragged_through(before, way)
+  is_through = is_joined(after, way)
   if List.filled_by(way.size, at => has_room_for(before, way, at)).all(it => it) {
     expect is_through
   }
@@ -103,12 +95,12 @@ fn try_detour(before: Layout, way: [Cell]) -> Outcome {
   }
 
   if before.is_fossil(left) and before.is_fossil(rejoined) {
-    expect are_joined(after, left, rejoined)
+    expect is_joined(after, [left, rejoined])
     return :between_fossils
   }
 
   if is_through {
-    expect not are_joined(after, left, rejoined)
+    expect not is_joined(after, [left, rejoined])
     crossed = way[1..way.size - 1]
     if crossed.any(cell => before.is_fossil(cell)) { return :through_fossil }
     return if crossed.any(cell => before.pieces.has(cell)) {
@@ -118,8 +110,8 @@ fn try_detour(before: Layout, way: [Cell]) -> Outcome {
     }
   }
 
-  if not way[1..way.size - 1].any(cell => are_joined(after, cell, rejoined)) {
-    expect are_joined(after, left, rejoined)
+  if not way[1..way.size - 1].any(cell => is_joined(after, [cell, rejoined])) {
+    expect is_joined(after, [left, rejoined])
   }
 
   :stopped
@@ -127,7 +119,7 @@ fn try_detour(before: Layout, way: [Cell]) -> Outcome {
 
 fn try_detours(seed: u32) -> List<Outcome> {
   var chance = random.new(seed), outcomes = List<Outcome>()
-  layout = muddle(edit chance)
+  layout = cluttered_passage(edit chance)
   while outcomes.size < 20 {
     if wander(edit chance) is some(way) { outcomes.push(try_detour(layout, way)) }
   }

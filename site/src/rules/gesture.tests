@@ -1,9 +1,9 @@
 import random
 import ./airway
 import ./answers
-import ./hex { Side }
+import ./crest { nostril }
 import ./levels { Level }
-import ./sketch { dragged }
+import ./play { dragged, dragged_through, random_trail, solved }
 
 // The crest after each step of one of its answers, from untouched to finished.
 fn stages(level: Level) -> List<Layout> {
@@ -19,19 +19,15 @@ fn stages(level: Level) -> List<Layout> {
   found
 }
 
-fn has_air(layout: Layout, cell: Cell) -> Bool { airway.trace(layout).from_throat.has(cell) }
-
-fn has_voice(layout: Layout) -> Bool { airway.trace(layout).length() is not none }
-
 test "carving into an empty cell brings it air or disturbs nothing, and never blocks a passage" {
   set_time_limit(2m)
   level = levels.all[each(0..8)]
   for before in stages(level) {
     for cell in level.crest.hollow.keys().filter(cell => before.is_empty_at(cell)) {
       after = Gesture.tapping(:carve, before, cell).outcome()
-      expect has_air(after, cell)
+      expect airway.reaches(after, cell)
         or before.pieces.all((other, piece) => after.pieces.get(other) == piece)
-      expect has_voice(after) or not has_voice(before)
+      expect airway.reaches(after, nostril) or not airway.reaches(before, nostril)
     }
   }
 }
@@ -40,15 +36,10 @@ test "no drag blocks a passage that worked" (seed: u32) {
   set_time_limit(2m)
   level = levels.all[seed % 8]
   cells = level.crest.hollow.keys()
-  var chance = random.new(seed), layout = stages(level).last() else panic("it has an answer")
+  var chance = random.new(seed), layout = solved(level)
   for _ in 0..20 {
-    var cell = cells[chance.below(cells.size)], gesture = Gesture.tapping(:carve, layout, cell)
-    for _ in 0..=chance.below(6) {
-      cell = cell.neighbor(Side.all[chance.below(6)])
-      gesture.move_to(cell)
-    }
-
-    layout = gesture.outcome()
-    expect has_voice(layout)
+    (start, moves) = (cells[chance.below(cells.size)], 1 + chance.below(6))
+    layout = dragged_through(layout, random_trail(edit chance, start, moves))
+    expect airway.reaches(layout, nostril)
   }
 }

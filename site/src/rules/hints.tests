@@ -1,9 +1,8 @@
 import random
 import ./airway
-import ./hex { Side }
 import ./levels { Level }
 import ./piece
-import ./sketch { dragged, trail }
+import ./play { compass, dragged, is_joined, trail }
 import ./strays
 
 const first = Cell { x: 0, y: 0 }
@@ -39,12 +38,6 @@ pub fn follow(start: Layout, call: Voice) -> List<Layout> {
 
   expect voice.of(airway.trace(layout)) == call
   way
-}
-
-fn is_joined(layout: Layout, run: [Cell]) -> Bool {
-  every at in 1..run.size {
-    run[at - 1].side_toward(run[at]) is some(side) and layout.joins(run[at - 1], side)
-  }
 }
 
 test "the hatchling's steps only turn fossils" {
@@ -114,9 +107,8 @@ pub fn muddle(level: Level, seed: u32) -> Layout {
 
   for _ in 0..chance.below(5) {
     reached = airway.trace(layout).from_throat.keys()
-    words = ["e", "se", "sw", "w", "nw", "ne"]
     var moves = List<Text>()
-    for _ in 0..=chance.below(12) { moves.push(words[chance.below(6)]) }
+    for _ in 0..=chance.below(12) { moves.push(compass[chance.below(6)]) }
     layout = dragged(layout, reached[chance.below(reached.size)], moves.join(" "))
   }
 

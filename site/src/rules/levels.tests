@@ -2,14 +2,13 @@ import ./airway
 import ./answers
 import ./herd
 import ./layout { Layout }
-import ./sketch { dragged }
+import ./play { solved }
 
 test "every crest starts out blocked, and each of its known answers is accepted" {
   level = all[each(0..8)]
   expect voice.of(airway.trace(Layout(level.crest))) is none
-  for answer in answers.to(level.name) {
-    var layout = Layout(level.crest)
-    for drag in answer { layout = dragged(layout, drag.from, drag.moves) }
+  for answer in 0..answers.to(level.name).size {
+    layout = solved(level, answer: answer)
     honk = voice.of(airway.trace(layout)) else panic("{level.name} is still blocked")
     expect honk == level.call and herd.accepts(level.call, honk)
   }

@@ -1,17 +1,10 @@
 // A slow, plain version of README.md's tube model, which shares no code with the real one. Random
 // play is compared with it.
-import json
-import random
 import ./airway
-import ./answers
-import ./gesture { Gesture }
-import ./hex { Side }
 import ./layout { Layout }
-import ./levels { Level }
+import ./levels
 import ./piece { Shape }
-import ./progress { Progress }
-import ./sketch { dragged }
-import ./tools { Tool }
+import ./play { random_play }
 import ./voice { Voice }
 
 type Spot = (Int, Int)
@@ -91,28 +84,6 @@ fn plain_voice(layout: Layout) -> Voice? {
   Voice { length, muffled }
 }
 
-// Starts from a known answer, since pieces that are strewn at random seldom reach the nostril. It
-// gives the layout after each gesture, and mostly takes back one that blocks the air.
-pub fn random_play(level: Level, seed: u32) -> List<Layout> {
-  var chance = random.new(seed), layout = Layout(level.crest), played = List<Layout>()
-  for drag in answers.to(level.name)[0] { layout = dragged(layout, drag.from, drag.moves) }
-  cells = level.crest.hollow.keys()
-  for _ in 0..20 {
-    var cell = cells[chance.below(cells.size)]
-    var gesture = Gesture.tapping(tools.all[chance.below(tools.all.size)], layout, cell)
-    for _ in 0..chance.below(5) {
-      cell = cell.neighbor(Side.all[chance.below(6)])
-      gesture.move_to(cell)
-    }
-
-    changed = gesture.outcome()
-    played.push(changed)
-    if plain_voice(changed) is not none or chance.below(10) == 0 { layout = changed }
-  }
-
-  played
-}
-
 test "whatever is played, the voice is the plain model's" (seed: u32) {
   set_time_limit(2m)
   for layout in random_play(levels.all[seed % 8], seed) {
@@ -130,15 +101,4 @@ test "random play reaches many voices, and blocked crests too" {
   }
 
   expect voices.size > 80 and voices.has(none)
-}
-
-test "whatever is played comes back from a save, and leaves the other crests alone" (seed: u32) {
-  set_time_limit(2m)
-  (level, other) = (levels.all[seed % 8], levels.all[(seed % 8 + 1) % 8])
-  var progress = Progress()
-  for layout in random_play(level, seed) {
-    progress.keep(level, layout)
-    progress = json.decode<Progress>(json.encode(progress))
-    expect progress.layout(level) == layout and progress.layout(other) == Layout(other.crest)
-  }
 }

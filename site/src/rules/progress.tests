@@ -1,3 +1,4 @@
+import ./play { random_play }
 import ./strays
 
 test "a late save from another tab doesn't pass a win to the next stray with that name" {
@@ -103,4 +104,15 @@ test "the help for the stray in an earlier version's save is there on coming bac
   expect not progress.is_helped("Tubatitan")
   progress.replace_stray(42, 7)
   expect progress.is_helped("Tubatitan")
+}
+
+test "whatever is played comes back from a save, and leaves the other crests alone" (seed: u32) {
+  set_time_limit(2m)
+  (level, other) = (levels.all[seed % 8], levels.all[(seed % 8 + 1) % 8])
+  var progress = Progress()
+  for layout in random_play(level, seed) {
+    progress.keep(level, layout)
+    progress = json.decode<Progress>(json.encode(progress))
+    expect progress.layout(level) == layout and progress.layout(other) == Layout(other.crest)
+  }
 }

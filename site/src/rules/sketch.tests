@@ -3,7 +3,6 @@ import ./crest { Crest, throat }
 import ./hex { Cell, Side }
 import ./layout { Layout }
 import ./piece
-import ./stroke { Stroke }
 
 pub fn sketch(rows: [Str]) -> Layout {
   throat_row = rows.size - 1
@@ -30,22 +29,4 @@ pub fn sketch(rows: [Str]) -> Layout {
 
 fn has_link(rows: [Str], column: Int, row: Int) -> Bool {
   rows.get(row) is some(line) and line.bytes.get(column) is some('-' | '/' | '\\')
-}
-
-// The cells along a drag, whose moves are compass points such as "ne e se".
-pub fn trail(start: Cell, moves: Str) -> List<Cell> {
-  var cells: List<Cell> = [start], cell = start
-  for word in moves.split(' ') {
-    index = ["e", "se", "sw", "w", "nw", "ne"].find(word) else panic("{word} isn't a move")
-    cell = cell.neighbor(Side.all[index])
-    cells.push(cell)
-  }
-
-  cells
-}
-
-pub fn dragged(layout: Layout, start: Cell, moves: Str) -> Layout {
-  var stroke = Stroke(layout, start)
-  for cell in trail(start, moves) { stroke.move_to(cell) }
-  stroke.layout()
 }

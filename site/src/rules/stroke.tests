@@ -1,6 +1,6 @@
 import ./airway
 import ./crest { Crest, throat }
-import ./sketch { dragged }
+import ./play { dragged }
 
 const second = Cell { x: 2, y: 0 }
 

@@ -1,16 +1,9 @@
 // Drags along every tube that random play leaves, with all of the tools.
 import ./airway
-import ./gesture { Gesture }
 import ./hex { Cell }
 import ./layout { Layout }
 import ./levels
-import ./model { random_play }
-
-fn dragged_through(layout: Layout, cells: [Cell]) -> Layout {
-  var gesture = Gesture.tapping(:carve, layout, cells[0])
-  for cell in cells { gesture.move_to(cell) }
-  gesture.outcome()
-}
+import ./play { dragged_through, random_play }
 
 fn joined_to(layout: Layout, cell: Cell) -> List<Cell> {
   layout.joined_sides(cell).map(side => cell.neighbor(side))

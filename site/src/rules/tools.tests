@@ -1,8 +1,7 @@
 import ./answers
 import ./crest { Crest, throat }
-import ./gesture { Gesture }
 import ./levels
-import ./sketch { dragged, trail }
+import ./play { dragged, dragged_through, solved, trail }
 import ./voice
 
 const first = Cell { x: 0, y: 0 }
@@ -28,15 +27,12 @@ test "a placed piece turns to meet its neighbors, and a second tap turns it on" 
 }
 
 test "erasing a branch leaves no stump" {
-  var gesture = Gesture.tapping(:erase, dragged(direct(), second, "ne nw"), Cell { x: 2, y: -2 })
-  gesture.move_to(Cell { x: 3, y: -1 })
-  expect gesture.outcome() == direct()
+  branched = dragged(direct(), second, "ne nw")
+  expect dragged_through(branched, trail(Cell { x: 2, y: -2 }, "se"), tool: :erase) == direct()
 }
 
 test "a drag that comes back to where it began isn't a tap" {
-  var gesture = Gesture.tapping(:carve, direct(), second)
-  for cell in trail(second, "ne sw") { gesture.move_to(cell) }
-  expect gesture.outcome() == direct()
+  expect dragged(direct(), second, "ne sw") == direct()
 }
 
 test "no tool does anything outside the crest" (tool: Tool) {
@@ -63,9 +59,9 @@ fn lay(edit layout: Layout, cell: Cell, wanted: piece.Piece) {
 // The keyboard has no drag, and the tray has one Fork for four shapes.
 test "every known answer can be built by taps alone" {
   level = levels.all[each(0..8)]
-  for answer in answers.to(level.name) {
-    var wanted = Layout(level.crest), layout = Layout(level.crest)
-    for drag in answer { wanted = dragged(wanted, drag.from, drag.moves) }
+  for answer in 0..answers.to(level.name).size {
+    wanted = solved(level, answer: answer)
+    var layout = Layout(level.crest)
 
     // A fork takes its shape from the neighbors that face it, so it's laid again once they're all
     // in, and any spare fossil has been turned away.
