@@ -1,9 +1,8 @@
 // The state of play: which dinosaur is on show, and what's in its crest.
-import json
-import storage
 import extra/undo
 import widgets/dialog
 import ./calls
+import ./game/save
 import ./rules/airway { trace }
 import ./rules/gesture { Gesture }
 import ./rules/herd
@@ -23,20 +22,13 @@ const stray_index = levels.all.size
 // The last thing that this herd heard. A honk with no voice is a puff.
 pub type Heard = nothing | honk(Voice?)
 
-// Work is saved in :unsent, which outlasts a killed browser. Until there's some there, play goes on
-// from what earlier versions of the page saved in :local.
-var older_save = json.try_decode<Progress>(Storage.get(:local, "progress") else "") else Progress()
-
-live saved =
-  storage.slot("progress", @older_save, area: :unsent, on.outside_change: follow_other_tab())
-
 // Another tab can swap the stray that's on show, so a honk is kept with the herd that it was for.
 type Attempt { level: Level, layout: Layout, honk: Voice? }
 
 var last_attempt: Attempt? = none
 
-pub var level_index = if 0 <= @saved.value.last_open <= stray_index {
-  @saved.value.last_open
+pub var level_index = if 0 <= save.current.last_open <= stray_index {
+  save.current.last_open
 } else {
   0
 }
@@ -51,18 +43,15 @@ pub var history = undo.History<Layout>.new(max_steps: 200)
 // A gesture changes nothing until it ends, so one that's interrupted can just be dropped.
 var gesture: Gesture? = none
 
-live stray_number = @saved.value.stray_number
+live stray_number = save.current.stray_number
 pub live roster = levels.all + [strays.level(@stray_number)]
 pub live level = @roster[@level_index]
 pub live is_stray = @level_index == stray_index
 pub live has_won_all = levels.all.all(dinosaur => is_won(dinosaur))
-pub live kept = @saved.value.layout(@level)
+pub live kept = save.current.layout(@level)
 pub live layout = @gesture?.preview() else @kept
 pub live airway = trace(@layout)
 pub live honk = voice.of(@airway)
-
-// The crest as this tab last knew it, which is what its gesture and its history follow from.
-var known = @kept
 
 // The hint that's on show, which is always for the crest as it was last kept.
 pub var hint: Hint? = none
@@ -108,10 +97,10 @@ pub fn go_to_stray(number: u32) -> Bool {
   if number == left { return false }
 
   // This tab may not yet have heard that another has changed the crest, or the stray.
-  @saved.read_again()
+  save.catch_up()
   must_ask = @stray_number == left and has_tubes_to_lose()
   if must_ask and not await agrees_to_leave(@level.name) { return false }
-  @saved.change(it => it.replace_stray(left, number))
+  save.change(it => it.replace_stray(left, number))
   enter(stray_index)
   true
 }
@@ -138,14 +127,13 @@ fn enter(index: Int) {
   @last_attempt = none
   @gesture = none
   put_hint_away()
-  @saved.change(it => it.open(index))
-  @known = @kept
+  save.change(it => it.open(index))
   listen()
 }
 
-pub fn is_won(dinosaur: Level) -> Bool { @saved.value.is_won(dinosaur.name) }
+pub fn is_won(dinosaur: Level) -> Bool { save.current.is_won(dinosaur.name) }
 
-pub fn is_helped(dinosaur: Level) -> Bool { @saved.value.is_helped(dinosaur.name) }
+pub fn is_helped(dinosaur: Level) -> Bool { save.current.is_helped(dinosaur.name) }
 
 // Which colors a dinosaur has. Strays borrow the real ones' in turn.
 pub fn coat(index: Int) -> Int {
@@ -159,9 +147,7 @@ pub fn sound_honk() {
   end_gesture()
   put_hint_away()
   attempt = Attempt { level: @level, layout: @kept, honk: @honk }
-
-  // The win is saved first, since a save can run follow_other_tab, which looks for it.
-  @saved.change(it => it.hear(attempt.level, attempt.honk))
+  save.change(it => it.hear(attempt.level, attempt.honk))
   @last_attempt = attempt
   calls.exchange(@honk, @level.call)
 }
@@ -176,7 +162,7 @@ pub fn show_step() {
   ask_for_hint()
   @step = @hint?.step else return
   current = @level
-  @saved.change(it => it.show_step(current))
+  save.change(it => it.show_step(current))
 }
 
 pub fn do_step() {
@@ -240,22 +226,24 @@ fn keep(changed: Layout) {
   if changed != @kept { put_hint_away() }
   before = @honk
   current = @level
-  @saved.change(it => it.keep(current, changed))
-  @known = @kept
+  save.change(it => it.keep(current, changed))
   if @honk is some(after) and before != after { calls.toot(after) }
 }
 
-// If the other tab changed this crest, finishing a gesture or undoing a step would wipe that out.
-fn follow_other_tab() {
+// Drops whatever another tab's change to the save has made stale.
+pub fn follow_other_tab(before: Progress) {
+  is_other_stray = @is_stray and before.stray_number != @stray_number
+  if is_other_stray { calls.drop_answer() }
+
   // A stray that's opened again hasn't heard the honk from its last visit. If this tab slept
   // through the trip, only the lost win shows that there was one.
-  is_other_herd = @kept.crest != @known.crest
-  if is_other_herd or (@is_accepted and not is_won(@level)) { @last_attempt = none }
+  has_lost_win = before.is_won(@level.name) and not is_won(@level)
+  if is_other_stray or (has_lost_win and @is_accepted) { @last_attempt = none }
 
-  if @kept == @known { return }
-  if is_other_herd { calls.drop_answer() }
-  @known = @kept
-  @gesture = none
-  @history.clear()
-  put_hint_away()
+  // Finishing a gesture or undoing a step would wipe out what the other tab did to this crest.
+  if is_other_stray or before.layout(@level) != @kept {
+    @gesture = none
+    @history.clear()
+    put_hint_away()
+  }
 }
