@@ -6,6 +6,8 @@ import widgets/tabs
 import widgets/tooltips
 import ./calls
 import ./game
+import ./game/editor
+import ./game/stage
 import ./keys
 import ./sound/speaker { Speaker, WebSpeaker }
 import ./views/board { Board }
@@ -22,7 +24,7 @@ with Speaker = WebSpeaker {}
 view Page() {
   var shows_help = false
 
-  <div class="page dark coat-{game.coat(game.level_index)}" on.keydown={keys.press(event)}>
+  <div class="page dark coat-{stage.coat(stage.level_index)}" on.keydown={keys.press(event)}>
     <header id="top">
       <h1>"Plumb a Dinosaur’s Crest"</h1>
       <Roster/>
@@ -69,16 +71,16 @@ view Page() {
 }
 
 view Story() {
-  <h2>{game.level.name}</h2>
-  <p>{game.level.story}</p>
-  if game.is_stray { <StrayForm/> }
+  <h2>{stage.level.name}</h2>
+  <p>{stage.level.story}</p>
+  if stage.is_stray { <StrayForm/> }
 }
 
 view CallButtons() {
   <div class="calls">
     <button
       class="primary honk"
-      class.ready={game.honk == game.level.call and not game.is_accepted}
+      class.ready={editor.honk == stage.level.call and not game.is_accepted}
       on.click={game.sound_honk()}
     >
       "Honk!"

@@ -2,6 +2,7 @@
 import widgets/shortcuts { Command }
 import ./calls
 import ./game
+import ./game/editor
 
 pub type Action = honk | listen | hint | next_tool | undo | redo | mute
 
@@ -19,20 +20,20 @@ var listener = shortcuts.Listener()
 
 pub fn press(event: KeyEvent) {
   if event.key == "Escape" {
-    game.cancel_gesture()
+    editor.cancel_gesture()
     game.put_hint_away()
   }
 
   chosen = @listener.press(event, commands) else return
   match chosen {
-    :undo => game.undo_change()
-    :redo => game.redo_change()
+    :undo => editor.undo_change()
+    :redo => editor.redo_change()
     // A key that's held down would start the same sound over and over.
     _ if event.repeat => {}
     :honk => game.sound_honk()
     :listen => game.listen()
     :hint => game.ask_for_hint()
-    :next_tool => game.choose_tool(game.tool.next())
+    :next_tool => editor.choose_tool(editor.tool.next())
     :mute => calls.toggle_mute()
   }
 }

@@ -1,6 +1,8 @@
 // The player's dinosaur, with its crest cut open.
 import ../calls
 import ../game
+import ../game/editor
+import ../game/stage
 import ../rules/crest { nostril, throat }
 import ../rules/hex { Cell }
 import ../rules/piece { Piece }
@@ -16,7 +18,7 @@ const windpipe = "M -15 26 L -30 52 C -56 100 -44 160 -66 240 L -130 520"
 const nasal_duct = "M 195 26 L 210 52 C 226 80 246 92 276 104"
 
 pub view Board() {
-  live frame = geometry.frame(game.level.crest)
+  live frame = geometry.frame(stage.level.crest)
   live is_blowing = calls.caller == :player
 
   <svg
@@ -35,13 +37,13 @@ pub view Board() {
     // The handler is for browsers that ignore `touch-action` on a part of a picture.
     <g class="dinosaur" on.touchmove={event.prevent_default()}>
       <Neck/>
-      <Head crest={game.level.crest}/>
-      <path class="bone" d={geometry.outline_path(game.level.crest)}/>
-      for cell in game.level.crest.hollow key (cell.x, cell.y) { <Socket cell={cell}/> }
+      <Head crest={stage.level.crest}/>
+      <path class="bone" d={geometry.outline_path(stage.level.crest)}/>
+      for cell in stage.level.crest.hollow key (cell.x, cell.y) { <Socket cell={cell}/> }
       <Ducts/>
     </g>
     if game.step is some(step) { <Ghost step={step}/> }
-    if @is_blowing and game.honk is not none { <SoundWaves key={calls.honk_count}/> }
+    if @is_blowing and editor.honk is not none { <SoundWaves key={calls.honk_count}/> }
   </svg>
 }
 
@@ -56,17 +58,17 @@ view Socket(cell: Cell) {
     tabindex={if cursor.cell == cell { 0 } else { -1 }}
     on.focus={cursor.follow_focus(cell)}
     on.keydown={cursor.press(event)}
-    style.--steps="{game.airway.from_throat.get(cell) else 0}"
-    class.fossil={game.layout.is_fossil(cell)}
+    style.--steps="{editor.airway.from_throat.get(cell) else 0}"
+    class.fossil={editor.layout.is_fossil(cell)}
     class.good={@is_good}
     transform="translate({geometry.center(cell).text()})"
   >
     <path class="socket" d={hexagon}/>
     if @is_good { <path class="mark" d={hexagon}/> }
-    if game.layout.pieces.get(cell) is some(piece) {
+    if editor.layout.pieces.get(cell) is some(piece) {
       // The key makes each turn play its animation afresh.
-      <g key={piece.facing.name} class="piece" class.turned={game.last_tapped == cell}>
-        <PlacedTube layout={game.layout} airway={game.airway} cell={cell}/>
+      <g key={piece.facing.name} class="piece" class.turned={editor.last_tapped == cell}>
+        <PlacedTube layout={editor.layout} airway={editor.airway} cell={cell}/>
       </g>
     }
   </g>
@@ -74,15 +76,15 @@ view Socket(cell: Cell) {
 
 // Rows are counted from the bottom, and cells from the left.
 pub fn position(cell: Cell) -> Text {
-  place = game.level.crest.hollow.keys().count(other => other.y == cell.y and other.x <= cell.x)
+  place = stage.level.crest.hollow.keys().count(other => other.y == cell.y and other.x <= cell.x)
   "Row {1 - cell.y}, cell {place}"
 }
 
 fn contents(cell: Cell) -> Text {
-  piece = game.layout.pieces.get(cell) else return "empty"
-  fossil = if game.layout.is_fossil(cell) { " fossil" } else { "" }
-  count = if game.airway.count_at(cell) is some(steps) { " {steps}" } else { "" }
-  "{piece.shape.kind.label}{fossil}, open {open_sides(piece)}, {game.airway.role(cell).name}{count}"
+  piece = editor.layout.pieces.get(cell) else return "empty"
+  fossil = if editor.layout.is_fossil(cell) { " fossil" } else { "" }
+  count = if editor.airway.count_at(cell) is some(steps) { " {steps}" } else { "" }
+  "{piece.shape.kind.label}{fossil}, open {open_sides(piece)}, {editor.airway.role(cell).name}{count}"
 }
 
 pub fn open_sides(piece: Piece) -> Text { piece.open_sides().map(side => side.label).join(" and ") }
@@ -102,8 +104,8 @@ view Ghost(step: Step) {
 // The ways in and out, which are part of the head and don't count toward the length.
 view Ducts() {
   <path class="duct" d="{windpipe} {nasal_duct}"/>
-  <path class="duct air {game.airway.role(throat).name}" d={windpipe}/>
-  <path class="duct air {game.airway.role(nostril).name}" d={nasal_duct}/>
+  <path class="duct air {editor.airway.role(throat).name}" d={windpipe}/>
+  <path class="duct air {editor.airway.role(nostril).name}" d={nasal_duct}/>
   <path class="breath" d={windpipe}/>
   <ellipse class="nostril" rx="21" ry="16" transform="translate(280 106) rotate(24)"/>
   <text transform="translate(-14 138) rotate(-82)">"throat"</text>

@@ -1,5 +1,6 @@
 // Compares the honk with the herd's call: first the pitch, and then the overtones.
-import ../game
+import ../game/editor
+import ../game/stage
 import ../rules/voice { Voice }
 import ../sound/synth
 
@@ -8,7 +9,7 @@ const baseline = 80.0
 const tallest_bar = 72.0
 
 // Each length of dead end that the crest has, longest first.
-live branches = Set.of(game.airway.dead_ends.values()).keys().sorted().reversed()
+live branches = Set.of(editor.airway.dead_ends.values()).keys().sorted().reversed()
 
 // A note that a dead end swallows, and where it is in the chart.
 data Notch { branch: Int, x: F64 }
@@ -18,8 +19,8 @@ live notches = find_notches()
 pub view Chart() {
   <section class="chart" aria-label="Your honk and the herd’s call">
     <div class="pitches">
-      <Pitch who="herd" label="Herd" sound={game.level.call}/>
-      <Pitch who="you" label="You" sound={game.honk}/>
+      <Pitch who="herd" label="Herd" sound={stage.level.call}/>
+      <Pitch who="you" label="You" sound={editor.honk}/>
     </div>
     <svg viewBox="20 0 400 99" role="group" aria-label="Overtones">
       for index, notch in @notches key index { <Band x={notch.x}/> }
@@ -34,7 +35,7 @@ pub view Chart() {
 }
 
 view Pitch(who: Literal, label: Str, sound: Voice?) {
-  live longest = max(game.level.call.length + 4, game.honk?.length else 0)
+  live longest = max(stage.level.call.length + 4, editor.honk?.length else 0)
 
   <p class="pitch {who}">
     <strong>{label}</strong>
@@ -51,9 +52,9 @@ view Pitch(who: Literal, label: Str, sound: Voice?) {
 
 // The herd's level is an outline, for the player's bar to fill.
 view Column(multiple: Int) {
-  live is_wanted_muffled = game.level.call.muffled.has(multiple)
-  live is_wrong = game.honk is some(honk) and honk.muffled.has(multiple) != @is_wanted_muffled
-  live outline_height = 2.0 + tallest_bar * level(game.level.call, multiple)
+  live is_wanted_muffled = stage.level.call.muffled.has(multiple)
+  live is_wrong = editor.honk is some(honk) and honk.muffled.has(multiple) != @is_wanted_muffled
+  live outline_height = 2.0 + tallest_bar * level(stage.level.call, multiple)
   live name = if multiple == 1 { "pitch" } else { "×{multiple}" }
 
   <g
@@ -69,7 +70,7 @@ view Column(multiple: Int) {
       width="22"
       y={-tallest_bar}
       height={tallest_bar}
-      style.transform="scaleY({level(game.honk, multiple).round_to(3)})"
+      style.transform="scaleY({level(editor.honk, multiple).round_to(3)})"
     />
     <path class="wanted" d="M -13 0 v -{@outline_height.to_fixed(1)} h 26 V 0"/>
     if @is_wanted_muffled { <text class="hush" y="-10">"muffle"</text> }
@@ -98,7 +99,7 @@ view Number(notch: Notch) {
 }
 
 fn find_notches() -> List<Notch> {
-  honk = game.honk else return []
+  honk = editor.honk else return []
   var found = List<Notch>()
   for branch in @branches {
     for note in voice.notches(honk.length, branch) {
@@ -112,7 +113,7 @@ fn find_notches() -> List<Notch> {
 fn level(sound: Voice?, multiple: Int) -> F64 { synth.strength(sound else return 0.0, multiple) }
 
 fn describe(multiple: Int) -> Text {
-  "{state(game.level.call, multiple)} for the herd, {state(game.honk, multiple)} for you"
+  "{state(stage.level.call, multiple)} for the herd, {state(editor.honk, multiple)} for you"
 }
 
 fn state(sound: Voice?, multiple: Int) -> Text {
@@ -121,9 +122,9 @@ fn state(sound: Voice?, multiple: Int) -> Text {
 }
 
 fn sums() -> Text {
-  if game.honk is some(honk) and not @branches.is_empty() {
+  if editor.honk is some(honk) and not @branches.is_empty() {
     "Dead ends: " + @branches.map(branch => division(honk.length, branch)).join(", ")
-  } else if game.level.call.muffled.is_empty() {
+  } else if stage.level.call.muffled.is_empty() {
     "This herd lets every overtone ring"
   } else {
     "Passage ÷ dead end = the overtone that it muffles"

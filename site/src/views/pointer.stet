@@ -1,5 +1,6 @@
 // Follows one pointer at a time across the board, and tells the game which cells it passes.
-import ../game
+import ../game/editor
+import ../game/stage
 import ./geometry { Point }
 
 // A fast pointer skips cells, so its way is walked in strides of this length.
@@ -15,9 +16,9 @@ pub fn press(event: PointerEvent) {
   is_second_finger = @held is some(held) and held.id != event.id
   if is_second_finger or not [main_button, right_button].has(event.button) { return }
   point = locate(event)
-  cell = geometry.cell_pressed(game.level.crest, point) else return
+  cell = geometry.cell_pressed(stage.level.crest, point) else return
   @held = Held { id: event.id, point }
-  game.begin_gesture(if event.button == right_button { :erase } else { game.tool }, cell)
+  editor.begin_gesture(if event.button == right_button { :erase } else { editor.tool }, cell)
 }
 
 pub fn move(event: PointerEvent) {
@@ -25,7 +26,7 @@ pub fn move(event: PointerEvent) {
   goal = locate(event)
   while (goal - point).length() >= stride {
     point += (goal - point) * (stride / (goal - point).length())
-    if geometry.cell_crossed(game.level.crest, point) is some(cell) { game.move_gesture(cell) }
+    if geometry.cell_crossed(stage.level.crest, point) is some(cell) { editor.move_gesture(cell) }
   }
 
   @held = Held { id: event.id, point }
@@ -34,13 +35,13 @@ pub fn move(event: PointerEvent) {
 pub fn release(event: PointerEvent) {
   if held_by(event) is none { return }
   @held = none
-  game.end_gesture()
+  editor.end_gesture()
 }
 
 pub fn cancel(event: PointerEvent) {
   if held_by(event) is none { return }
   @held = none
-  game.cancel_gesture()
+  editor.cancel_gesture()
 }
 
 fn held_by(event: PointerEvent) -> Point? {
@@ -48,6 +49,6 @@ fn held_by(event: PointerEvent) -> Point? {
 }
 
 fn locate(event: PointerEvent) -> Point {
-  frame = geometry.frame(game.level.crest)
+  frame = geometry.frame(stage.level.crest)
   frame.locate(Point { x: event.x, y: event.y }, Point { x: event.width, y: event.height })
 }

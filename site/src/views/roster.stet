@@ -2,6 +2,7 @@
 import icons { Icon }
 import widgets/tabs
 import ../game
+import ../game/stage
 import ../rules/levels { Level }
 import ./head { Head }
 
@@ -10,12 +11,12 @@ pub view Roster() {
     id="levels"
     class="levels"
     aria-label="Dinosaurs"
-    items={List.filled_by(game.roster.size, index => index)}
-    selected={game.level_index}
+    items={List.filled_by(stage.roster.size, index => index)}
+    selected={stage.level_index}
     on.select={game.open_level(value)}
   >
     view label(index) {
-      <Badge level={game.roster[index]} coat={game.coat(index)}/>
+      <Badge level={stage.roster[index]} coat={stage.coat(index)}/>
     }
   </tabs.Tabs>
 }
@@ -27,11 +28,11 @@ view Badge(level: Level, coat: Int) {
     </svg>
   </span>
   <span class="sr-only">{level.name}</span>
-  if game.is_won(level) and game.is_helped(level) {
+  if stage.is_won(level) and stage.is_helped(level) {
     <span class="won helped">
       <Icon name={icons.lightbulb}/><span class="sr-only">"(reunited with help)"</span>
     </span>
-  } else if game.is_won(level) {
+  } else if stage.is_won(level) {
     <span class="won"><Icon name={icons.check}/><span class="sr-only">"(reunited)"</span></span>
   }
 }

@@ -1,6 +1,6 @@
 // The tools to pick from, and the buttons that take changes back.
 import icons { Icon }
-import ../game
+import ../game/editor
 import ../rules/hex { Side }
 import ../rules/piece { Kind }
 import ../rules/tools { Tool }
@@ -18,7 +18,11 @@ pub view Tray() {
   <section class="tray" aria-label="Tools">
     <div class="tools">
       for index, tool in tools.all key index {
-        <button class="plain" aria-pressed={game.tool == tool} on.click={game.choose_tool(tool)}>
+        <button
+          class="plain"
+          aria-pressed={editor.tool == tool}
+          on.click={editor.choose_tool(tool)}
+        >
           <ToolPicture tool={tool}/>
           {tool.label()}
         </button>
@@ -27,23 +31,23 @@ pub view Tray() {
     <div class="history">
       <button
         class="ghost small undo"
-        disabled={not game.history.can_undo()}
-        on.click={game.undo_change()}
+        disabled={not editor.history.can_undo()}
+        on.click={editor.undo_change()}
       >
         <Icon name={icons.undo_2}/>"Undo"
       </button>
       <button
         class="ghost small"
-        disabled={not game.history.can_redo()}
-        on.click={game.redo_change()}
+        disabled={not editor.history.can_redo()}
+        on.click={editor.redo_change()}
       >
         <Icon name={icons.redo_2}/>"Redo"
       </button>
-      <button class="ghost small" on.click={game.start_over()}>
+      <button class="ghost small" on.click={editor.start_over()}>
         <Icon name={icons.rotate_ccw}/>"Start over"
       </button>
     </div>
-    <p>{advice(game.tool)}</p>
+    <p>{advice(editor.tool)}</p>
   </section>
 }
 

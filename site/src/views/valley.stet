@@ -1,6 +1,7 @@
 // The herd, which stands as far off as the last honk has left it.
 import ../calls
 import ../game
+import ../game/stage
 import ../rules/herd
 import ./geometry { Point }
 import ./head { Head, SoundWaves }
@@ -41,7 +42,7 @@ pub view Valley() {
     <g class="scene">
       <Scenery/>
       <g
-        key={(game.level.name, game.level.stray_number)}
+        key={(stage.level.name, stage.level.stray_number)}
         class="herd"
         class.stirred={calls.caller != :nobody and game.heard != :nothing}
         class.glad={game.is_accepted}
@@ -76,7 +77,7 @@ view Duckbill() {
     <g transform="translate(24 -64)"><path class="leg" d={hind_leg}/></g>
     <g transform="translate(-40 -56)"><path class="leg fore" d={foreleg}/></g>
     <g transform="translate(-68 -130) scale(-0.14 0.14)">
-      <Head crest={game.level.crest}/>
+      <Head crest={stage.level.crest}/>
       if calls.caller == :herd { <SoundWaves size={3.0}/> }
     </g>
   </g>

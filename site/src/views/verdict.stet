@@ -1,6 +1,8 @@
 // Says what the herd made of the last honk, and what to try next. A hint takes its place.
 import icons { Icon }
 import ../game
+import ../game/editor
+import ../game/stage
 import ../rules/herd
 import ../rules/voice { Voice }
 import ./hint_words
@@ -16,7 +18,7 @@ pub view Verdict() {
     <p role="status">
       if game.hint is some(hint) {
         <strong>{hint_words.sentence(hint.finding)}</strong>
-        if game.step is some(step) { " {hint_words.instruction(step, game.kept)}" }
+        if game.step is some(step) { " {hint_words.instruction(step, editor.kept)}" }
       } else {
         <strong>{headline()}</strong>" "{advice()}
       }
@@ -35,7 +37,7 @@ pub view Verdict() {
     } else if game.hint?.step is not none {
       <button class="show" on.click={game.show_step()}>"Show me a step"</button>
     }
-    if game.is_accepted or game.is_stray {
+    if game.is_accepted or stage.is_stray {
       <button class="next" aria-label="Next dinosaur" on.click={game.open_next_level()}>
         "Next"<Icon name={icons.arrow_right}/>
       </button>
@@ -54,11 +56,11 @@ fn headline() -> Text {
 fn advice() -> Text {
   match game.heard {
     :nothing => "Honk to call it closer."
-    :honk(last) if last != game.honk => "Your voice has changed, so honk again."
+    :honk(last) if last != editor.honk => "Your voice has changed, so honk again."
     :honk(none) => "That was just a puff. The air has to reach the nostril."
-    :honk(_) if game.is_accepted and game.has_won_all and not game.is_stray =>
+    :honk(_) if game.is_accepted and stage.has_won_all and not stage.is_stray =>
       "All eight are home, and there are strays to find."
-    :honk(some(honk)) => advice_on(game.level.call, honk)
+    :honk(some(honk)) => advice_on(stage.level.call, honk)
   }
 }
 
