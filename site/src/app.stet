@@ -7,6 +7,7 @@ import widgets/tooltips
 import ./calls
 import ./game
 import ./game/editor
+import ./game/hinting
 import ./game/stage
 import ./keys
 import ./sound/speaker { Speaker, WebSpeaker }
@@ -97,7 +98,7 @@ view CallButtons() {
 // The focus goes along, since the hint's own buttons are many tab stops away. So does the
 // page, since the controls may have been scrolled over the hint.
 fn ask_for_hint() {
-  game.ask_for_hint()
+  hinting.ask()
   Window.focus("verdict")
   Window.scroll_into_view("top")
 }

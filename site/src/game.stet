@@ -2,14 +2,13 @@
 import widgets/dialog
 import ./calls
 import ./game/editor
+import ./game/hinting
 import ./game/save
 import ./game/stage
 import ./rules/herd
-import ./rules/hints { Hint }
 import ./rules/layout { Layout }
 import ./rules/levels { Level }
 import ./rules/progress { Progress }
-import ./rules/steps { Step }
 import ./rules/voice { Voice }
 
 // The last thing that this herd heard. A honk with no voice is a puff.
@@ -19,12 +18,6 @@ pub type Heard = nothing | honk(Voice?)
 type Attempt { level: Level, layout: Layout, honk: Voice? }
 
 var last_attempt: Attempt? = none
-
-// The hint that's on show, which is always for the crest as it was last kept.
-pub var hint: Hint? = none
-
-// Its step, once that has been asked for.
-pub var step: Step? = none
 
 pub live heard = if @last_attempt is some(attempt) and attempt.level == stage.level {
   Heard.honk(attempt.honk)
@@ -43,9 +36,6 @@ pub live paces = if @heard is :honk(last) {
 // The page's verdict is the herd's, and the herd arrives just when it accepts.
 tested claim @is_accepted == (@heard == :honk(stage.level.call))
 tested claim @is_accepted == (@paces == 0.0)
-
-// No step is on show that hasn't been counted as help, unless its herd was won before.
-tested claim if @step is not none { stage.is_helped(stage.level) or stage.is_won(stage.level) }
 
 pub fn open_level(index: Int) {
   if index != stage.level_index { enter(index) }
@@ -95,7 +85,7 @@ fn enter(index: Int) {
   stage.show(index)
   editor.drop_gesture_and_history()
   @last_attempt = none
-  put_hint_away()
+  hinting.put_away()
   listen()
 }
 
@@ -104,35 +94,11 @@ pub fn listen() { calls.herd_calls(stage.level.call, @paces) }
 pub fn sound_honk() {
   // A drag that's under way is kept, since the herd is about to judge what it has carved.
   editor.end_gesture()
-  put_hint_away()
+  hinting.put_away()
   attempt = Attempt { level: stage.level, layout: editor.kept, honk: editor.honk }
   save.change(it => it.hear(attempt.level, attempt.honk))
   @last_attempt = attempt
   calls.exchange(editor.honk, stage.level.call)
-}
-
-pub fn ask_for_hint() {
-  // As at a honk, a drag that's under way is kept.
-  editor.end_gesture()
-  if @hint is none { @hint = hints.of(editor.kept, stage.level.call) }
-}
-
-pub fn show_step() {
-  ask_for_hint()
-  @step = @hint?.step else return
-  current = stage.level
-  save.change(it => it.show_step(current))
-}
-
-pub fn do_step() {
-  shown = @step else return
-  editor.take_step(shown)
-  show_step()
-}
-
-pub fn put_hint_away() {
-  @hint = none
-  @step = none
 }
 
 // Drops whatever another tab's change to the save has made stale.
@@ -148,6 +114,6 @@ pub fn follow_other_tab(before: Progress) {
   // Finishing a gesture or undoing a step would wipe out what the other tab did to this crest.
   if is_other_stray or before.layout(stage.level) != editor.kept {
     editor.drop_gesture_and_history()
-    put_hint_away()
+    hinting.put_away()
   }
 }

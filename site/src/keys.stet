@@ -3,6 +3,7 @@ import widgets/shortcuts { Command }
 import ./calls
 import ./game
 import ./game/editor
+import ./game/hinting
 
 pub type Action = honk | listen | hint | next_tool | undo | redo | mute
 
@@ -21,7 +22,7 @@ var listener = shortcuts.Listener()
 pub fn press(event: KeyEvent) {
   if event.key == "Escape" {
     editor.cancel_gesture()
-    game.put_hint_away()
+    hinting.put_away()
   }
 
   chosen = @listener.press(event, commands) else return
@@ -32,7 +33,7 @@ pub fn press(event: KeyEvent) {
     _ if event.repeat => {}
     :honk => game.sound_honk()
     :listen => game.listen()
-    :hint => game.ask_for_hint()
+    :hint => hinting.ask()
     :next_tool => editor.choose_tool(editor.tool.next())
     :mute => calls.toggle_mute()
   }

@@ -1,7 +1,6 @@
 // The tubes in the crest that's on show, and the player's changes to them.
 import extra/undo
 import ../calls
-import ../game
 import ../rules/airway { trace }
 import ../rules/gesture { Gesture }
 import ../rules/hex { Cell }
@@ -9,6 +8,7 @@ import ../rules/layout { Layout }
 import ../rules/steps { Step }
 import ../rules/tools { Tool }
 import ../rules/voice
+import ./hinting
 import ./save
 import ./stage
 
@@ -87,7 +87,7 @@ fn change_to(changed: Layout) {
 
 fn keep(changed: Layout) {
   @gesture = none
-  if changed != @kept { game.put_hint_away() }
+  if changed != @kept { hinting.put_away() }
   before = @honk
   current = stage.level
   save.change(it => it.keep(current, changed))

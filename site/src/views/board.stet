@@ -1,7 +1,7 @@
 // The player's dinosaur, with its crest cut open.
 import ../calls
-import ../game
 import ../game/editor
+import ../game/hinting
 import ../game/stage
 import ../rules/crest { nostril, throat }
 import ../rules/hex { Cell }
@@ -42,13 +42,13 @@ pub view Board() {
       for cell in stage.level.crest.hollow key (cell.x, cell.y) { <Socket cell={cell}/> }
       <Ducts/>
     </g>
-    if game.step is some(step) { <Ghost step={step}/> }
+    if hinting.step is some(step) { <Ghost step={step}/> }
     if @is_blowing and editor.honk is not none { <SoundWaves key={calls.honk_count}/> }
   </svg>
 }
 
 view Socket(cell: Cell) {
-  live is_good = game.hint is some(hint) and hint.finding.run().has(cell)
+  live is_good = hinting.hint is some(hint) and hint.finding.run().has(cell)
 
   <g
     id="cell_{cell.x}_{cell.y}"

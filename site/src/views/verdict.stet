@@ -2,6 +2,7 @@
 import icons { Icon }
 import ../game
 import ../game/editor
+import ../game/hinting
 import ../game/stage
 import ../rules/herd
 import ../rules/voice { Voice }
@@ -12,30 +13,30 @@ pub view Verdict() {
     id="verdict"
     class="verdict"
     class.accepted={game.is_accepted}
-    class.hinting={game.hint is not none}
+    class.hinting={hinting.hint is not none}
     tabindex="-1"
   >
     <p role="status">
-      if game.hint is some(hint) {
+      if hinting.hint is some(hint) {
         <strong>{hint_words.sentence(hint.finding)}</strong>
-        if game.step is some(step) { " {hint_words.instruction(step, editor.kept)}" }
+        if hinting.step is some(step) { " {hint_words.instruction(step, editor.kept)}" }
       } else {
         <strong>{headline()}</strong>" "{advice()}
       }
     </p>
     // These are two buttons in two places, and a held key doesn't repeat, so that asking for a step
     // can't also take it.
-    if game.step is not none {
+    if hinting.step is not none {
       <button
         class="do"
         autofocus
         on.keydown.enter={if event.repeat { event.prevent_default() }}
-        on.click={game.do_step()}
+        on.click={hinting.do_step()}
       >
         "Do it"
       </button>
-    } else if game.hint?.step is not none {
-      <button class="show" on.click={game.show_step()}>"Show me a step"</button>
+    } else if hinting.hint?.step is not none {
+      <button class="show" on.click={hinting.show_step()}>"Show me a step"</button>
     }
     if game.is_accepted or stage.is_stray {
       <button class="next" aria-label="Next dinosaur" on.click={game.open_next_level()}>
