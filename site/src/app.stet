@@ -5,9 +5,9 @@ import widgets/dialog
 import widgets/tabs
 import widgets/tooltips
 import ./calls
-import ./game
 import ./game/editor
 import ./game/hinting
+import ./game/honking
 import ./game/stage
 import ./keys
 import ./sound/speaker { Speaker, WebSpeaker }
@@ -81,12 +81,12 @@ view CallButtons() {
   <div class="calls">
     <button
       class="primary honk"
-      class.ready={editor.honk == stage.level.call and not game.is_accepted}
-      on.click={game.sound_honk()}
+      class.ready={editor.honk == stage.level.call and not honking.is_accepted}
+      on.click={honking.sound_honk()}
     >
       "Honk!"
     </button>
-    <button class="ghost listen" on.click={game.listen()}>
+    <button class="ghost listen" on.click={honking.listen()}>
       <Icon name={icons.ear}/>"Hear the herd"
     </button>
     <button class="ghost ask" on.click={ask_for_hint()}>

@@ -1,9 +1,9 @@
 // The keyboard shortcuts that work anywhere on the page.
 import widgets/shortcuts { Command }
 import ./calls
-import ./game
 import ./game/editor
 import ./game/hinting
+import ./game/honking
 
 pub type Action = honk | listen | hint | next_tool | undo | redo | mute
 
@@ -31,8 +31,8 @@ pub fn press(event: KeyEvent) {
     :redo => editor.redo_change()
     // A key that's held down would start the same sound over and over.
     _ if event.repeat => {}
-    :honk => game.sound_honk()
-    :listen => game.listen()
+    :honk => honking.sound_honk()
+    :listen => honking.listen()
     :hint => hinting.ask()
     :next_tool => editor.choose_tool(editor.tool.next())
     :mute => calls.toggle_mute()

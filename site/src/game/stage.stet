@@ -6,12 +6,11 @@ import ./save
 // The real dinosaurs are followed by one invented stray at a time.
 pub const stray_index = levels.all.size
 
-pub var level_index = if 0 <= save.current.last_open <= stray_index {
-  save.current.last_open
-} else {
-  0
-}
+// This is none until the player has chosen a dinosaur in this tab.
+var chosen_index: Int? = none
 
+live first_index = if 0 <= save.first_open <= stray_index { save.first_open } else { 0 }
+pub live level_index = @chosen_index else @first_index
 pub live stray_number = save.current.stray_number
 pub live roster = levels.all + [strays.level(@stray_number)]
 pub live level = @roster[@level_index]
@@ -19,7 +18,7 @@ pub live is_stray = @level_index == stray_index
 pub live has_won_all = levels.all.all(dinosaur => is_won(dinosaur))
 
 pub fn show(index: Int) {
-  @level_index = index
+  @chosen_index = index
   save.change(it => it.open(index))
 }
 

@@ -1,8 +1,8 @@
 // The row of dinosaurs to choose from.
 import icons { Icon }
 import widgets/tabs
-import ../game
 import ../game/stage
+import ../game/travel
 import ../rules/levels { Level }
 import ./head { Head }
 
@@ -13,7 +13,7 @@ pub view Roster() {
     aria-label="Dinosaurs"
     items={List.filled_by(stage.roster.size, index => index)}
     selected={stage.level_index}
-    on.select={game.open_level(value)}
+    on.select={travel.open_level(value)}
   >
     view label(index) {
       <Badge level={stage.roster[index]} coat={stage.coat(index)}/>

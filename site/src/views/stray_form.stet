@@ -1,5 +1,5 @@
 // The field for going to a stray by its number.
-import ../game
+import ../game/travel
 import ../rules/stray_number
 
 pub view StrayForm() {
@@ -18,7 +18,7 @@ pub view StrayForm() {
 
     // On a phone the field is far below the crest. The focus leaves it so that shortcuts work
     // again.
-    if await game.go_to_stray(number) {
+    if await travel.go_to_stray(number) {
       Window.focus("verdict")
       Window.scroll_into_view("top")
     }

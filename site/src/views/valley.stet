@@ -1,6 +1,6 @@
 // The herd, which stands as far off as the last honk has left it.
 import ../calls
-import ../game
+import ../game/honking
 import ../game/stage
 import ../rules/herd
 import ./geometry { Point }
@@ -29,7 +29,7 @@ const hind_leg = "M -18 -4 C -18 -26 22 -26 20 0 C 18 16 8 22 12 36 L 8 64 H -14
 const foreleg = "M -8 -4 Q 2 -14 9 -2 L 6 26 L 2 56 H -9 L -5 48 L -4 26 Z"
 
 pub view Valley() {
-  live far = game.paces / herd.farthest_paces
+  live far = honking.paces / herd.farthest_paces
   live spot = arrived + (far_off - arrived) * @far
 
   <svg
@@ -37,15 +37,15 @@ pub view Valley() {
     viewBox="0 0 520 345"
     preserveAspectRatio="xMidYMax meet"
     role="img"
-    aria-label="The herd, {herd.figure(game.paces)} paces away"
+    aria-label="The herd, {herd.figure(honking.paces)} paces away"
   >
     <g class="scene">
       <Scenery/>
       <g
         key={(stage.level.name, stage.level.stray_number)}
         class="herd"
-        class.stirred={calls.caller != :nobody and game.heard != :nothing}
-        class.glad={game.is_accepted}
+        class.stirred={calls.caller != :nobody and honking.heard != :nothing}
+        class.glad={honking.is_accepted}
         style.translate="{@spot.x}px {@spot.y}px"
         style.scale="{1.0 - 0.76 * @far}"
       >

@@ -1,9 +1,10 @@
 // Says what the herd made of the last honk, and what to try next. A hint takes its place.
 import icons { Icon }
-import ../game
 import ../game/editor
 import ../game/hinting
+import ../game/honking
 import ../game/stage
+import ../game/travel
 import ../rules/herd
 import ../rules/voice { Voice }
 import ./hint_words
@@ -12,7 +13,7 @@ pub view Verdict() {
   <div
     id="verdict"
     class="verdict"
-    class.accepted={game.is_accepted}
+    class.accepted={honking.is_accepted}
     class.hinting={hinting.hint is not none}
     tabindex="-1"
   >
@@ -38,8 +39,8 @@ pub view Verdict() {
     } else if hinting.hint?.step is not none {
       <button class="show" on.click={hinting.show_step()}>"Show me a step"</button>
     }
-    if game.is_accepted or stage.is_stray {
-      <button class="next" aria-label="Next dinosaur" on.click={game.open_next_level()}>
+    if honking.is_accepted or stage.is_stray {
+      <button class="next" aria-label="Next dinosaur" on.click={travel.open_next_level()}>
         "Next"<Icon name={icons.arrow_right}/>
       </button>
     }
@@ -47,19 +48,19 @@ pub view Verdict() {
 }
 
 fn headline() -> Text {
-  if game.is_accepted {
+  if honking.is_accepted {
     "The herd knows you!"
   } else {
-    "The herd is {herd.figure(game.paces)} paces away."
+    "The herd is {herd.figure(honking.paces)} paces away."
   }
 }
 
 fn advice() -> Text {
-  match game.heard {
+  match honking.heard {
     :nothing => "Honk to call it closer."
     :honk(last) if last != editor.honk => "Your voice has changed, so honk again."
     :honk(none) => "That was just a puff. The air has to reach the nostril."
-    :honk(_) if game.is_accepted and stage.has_won_all and not stage.is_stray =>
+    :honk(_) if honking.is_accepted and stage.has_won_all and not stage.is_stray =>
       "All eight are home, and there are strays to find."
     :honk(some(honk)) => advice_on(stage.level.call, honk)
   }
