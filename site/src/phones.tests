@@ -1,6 +1,6 @@
 // What a phone shows without scrolling.
 import test_tabs { BoundingBox, BrowserTab, becomes_true, css, open_tab, wait }
-import ./player { drag, go_to, show_step, solve }
+import ./player { ask_for_step, drag, go_to, solve }
 import ./screen { is_inside }
 
 with test_tabs
@@ -84,7 +84,7 @@ test "every step's words fit beside Do it and Next" {
   tab.resize(width, height)
   tab.click("Cornusaurus")
   drag(tab, 0, 0, "ne e se e")
-  show_step(tab)
+  ask_for_step(tab)
   while tab.is_visible("Do it") {
     expect_words_to_fit(tab)
     tab.click("Do it")

@@ -62,7 +62,7 @@ pub fn solve(tab: BrowserTab, name: Str, answer: Int = 0) {
   for one in answers.to(name)[answer] { drag(tab, one.from.x, one.from.y, one.moves) }
 }
 
-pub fn show_step(tab: BrowserTab) {
+pub fn ask_for_step(tab: BrowserTab) {
   tab.click("Hint")
   tab.click("Show me a step")
 }
@@ -81,4 +81,23 @@ pub fn follow_steps(tab: BrowserTab) -> Int {
 pub fn go_to(tab: BrowserTab, typed: Str) {
   tab.type("Stray number", typed)
   tab.click("Go")
+}
+
+pub fn turn_fossil(tab: BrowserTab) { tab.click(css(".cell:nth-child(1 of .fossil)")) }
+
+// This brings its pieces to 10.
+pub fn begin_stray_1(tab: BrowserTab) { drag(tab, 1, -1, "ne ne e") }
+
+pub fn begin_stray_42(tab: BrowserTab) { drag(tab, 0, 0, "e") }
+
+pub fn carve_stray_42(tab: BrowserTab) {
+  drag(tab, 0, 0, "nw ne ne e sw sw se e e")
+  drag(tab, 1, -3, "nw w se sw w")
+  drag(tab, 1, -1, "e e nw")
+}
+
+pub fn win_stray_42(tab: BrowserTab) {
+  carve_stray_42(tab)
+  tab.click("Honk!")
+  expect tab.is_visible("The herd knows you!")
 }

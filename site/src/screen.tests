@@ -36,3 +36,6 @@ pub fn is_inside(inner: BoundingBox, outer: BoundingBox) -> Bool {
     and inner.x + inner.width <= outer.x + outer.width
     and inner.y + inner.height <= outer.y + outer.height
 }
+
+// How many cells a hint has marked as good.
+pub fn marks(tab: BrowserTab) -> Int { tab.count(css(".cell .mark")) }

@@ -1,10 +1,11 @@
-// Showing and taking a hint's steps on the page, and how that marks a win.
+// When a hint comes and goes, the taking of its steps, and how they mark a win.
 import test_tabs { BrowserTab, css, open_tab, role }
-import ./player { begin_drag, drag, follow_steps, open_dinosaur, show_step }
-import ./screen { cells, says, tubes, unheard }
+import ../player { ask_for_step, begin_drag, drag, follow_steps, open_dinosaur, tap }
+import ../screen { cells, marks, says, tubes }
 
 with test_tabs
 
+const good_for_three = "The route is good for 3 pieces, ending at row 1, cell 3."
 const velafrons_answer = "e e nw e ne se sw"
 
 fn win_velafrons(tab: BrowserTab) {
@@ -13,10 +14,58 @@ fn win_velafrons(tab: BrowserTab) {
   expect says(tab).starts_with("The herd knows you!")
 }
 
+test "asking in the middle of a drag counts the drag" {
+  set_time_limit(2m)
+  tab = open_dinosaur("Velafrons")
+  begin_drag(tab, 0, 0, "e e e")
+  tab.press("i")
+  tab.pointer_up()
+  expect says(tab) == good_for_three and tubes(tab, "passage") == 4
+  tab.click("Undo")
+  expect tab.count(css(".cell .trunk")) == 0
+}
+
+type Doing = tap | drag | undo | start_over | escape | honk | other_dinosaur | other_tab
+
+test "a change, Escape, a honk or another dinosaur puts the hint away for good" {
+  set_time_limit(3m)
+  tab = open_dinosaur("Velafrons")
+  drag(tab, 0, 0, "e e e")
+  tab.click("Hint")
+  match each(Doing.tap, :drag, :undo, :start_over, :escape, :honk, :other_dinosaur, :other_tab) {
+    :tap => tap(tab, 6, 0)
+    :drag => drag(tab, 2, 0, "ne")
+    :undo => tab.click("Undo")
+    :start_over => tab.click("Start over")
+    :escape => tab.press("escape")
+    :honk => tab.click("Honk!")
+    :other_dinosaur => tab.click("Hatchling")
+    :other_tab => open_tab("/").click("Start over")
+  }
+
+  expect says(tab).starts_with("The herd is") and marks(tab) == 0
+  tab.click("Velafrons")
+  tab.press(if tab.is_enabled("Redo") { "ctrl+shift+z" } else { "ctrl+z" })
+  expect says(tab).starts_with("The herd is") and marks(tab) == 0
+}
+
+test "the hint stays through whatever leaves the crest as it is" {
+  set_time_limit(2m)
+  tab = open_dinosaur("Velafrons")
+  drag(tab, 0, 0, "e e e")
+  tab.click("Hint")
+  for control in ["Hint", "Bend", "Hear the herd", "Velafrons"] { tab.click(control) }
+  tab.press("ctrl+shift+z")
+  other = open_tab("/")
+  other.click("Hatchling")
+  tap(other, 0, 0)
+  expect says(tab) == good_for_three and marks(tab) == 3
+}
+
 test "the hatchling's steps turn its fossils, and it takes a honk to win it with help" {
   set_time_limit(2m)
   tab = open_tab("/")
-  show_step(tab)
+  ask_for_step(tab)
   expect says(tab)
     == "Everything so far fits. Keep going! Row 1, cell 1: turn the fossil to open lower left and upper right."
   while tab.is_visible("Do it") {
@@ -37,7 +86,7 @@ test "a step changes nothing until Do it, which is one step of Undo" {
   tab = open_dinosaur("Velafrons")
   drag(tab, 0, 0, "e e e")
   before = cells(tab)
-  show_step(tab)
+  ask_for_step(tab)
   expect says(tab).ends_with("Row 1, cell 3: swap in a hairpin, open left and upper left.")
   expect tab.attribute(css(".step"), "transform") == "translate(120.0 0.0)"
   expect tab.attribute(css(".step .trunk"), "d") == "M -30.6 0.0 C -3.0 0.0 -1.5 -2.6 -15.3 -26.5"
@@ -64,7 +113,7 @@ test "one Do it shortens a dead end that's a piece too long" {
   tab = open_dinosaur("Hypacrosaurus")
   drag(tab, 0, 0, "e e nw e se")
   drag(tab, 0, 0, "nw e ne")
-  show_step(tab)
+  ask_for_step(tab)
   expect says(tab) == "So close! One change would do it. Row 3, cell 1: remove the piece."
   expect tab.count(css(".step .cross")) == 1
   tab.click("Do it")
@@ -76,7 +125,7 @@ test "a piece that only needs turning is turned" {
   tab = open_dinosaur("Velafrons")
   drag(tab, 0, 0, velafrons_answer)
   tab.click(css("#cell_2_0"))
-  show_step(tab)
+  ask_for_step(tab)
   expect says(tab).ends_with("Row 1, cell 2: turn the straight to open right and left.")
 }
 
@@ -85,14 +134,14 @@ test "steps finish what the player has begun on the larger crests" {
   tab = open_dinosaur("Corythosaurus")
   drag(tab, 0, 0, "e e nw w ne ne e sw se e sw")
   drag(tab, 0, 0, "w nw")
-  show_step(tab)
+  ask_for_step(tab)
   expect says(tab).starts_with("Everything so far fits.")
   expect follow_steps(tab) <= 46 and tubes(tab, "passage") == 12
   expect tab.name_of(css("#cell_-3_-1")).ends_with("branch 2")
 
   tab.click("Parasaurolophus")
   drag(tab, 0, 0, "e nw w nw w w nw w nw e e se e e se e se e se")
-  show_step(tab)
+  ask_for_step(tab)
   expect follow_steps(tab) <= 56 and tab.count(css(".honk.ready")) == 1
 }
 
@@ -121,7 +170,7 @@ test "steps can be taken with the keyboard, though not by holding Enter down" {
 test "Do it in the middle of a drag drops the drag" {
   set_time_limit(2m)
   tab = open_dinosaur("Velafrons")
-  show_step(tab)
+  ask_for_step(tab)
   begin_drag(tab, 4, -2, "e")
   tab.press_in("Do it", "enter")
   tab.pointer_up()
@@ -135,7 +184,7 @@ test "a sentence isn't help, and nor is a step that's shown after the win" {
   win_velafrons(tab)
   expect tab.is_visible(role(:tab, "Velafrons (reunited)"))
   tab.click("Start over")
-  show_step(tab)
+  ask_for_step(tab)
   tab.reload()
   win_velafrons(tab)
   expect tab.is_visible(role(:tab, "Velafrons (reunited)")) and tab.count(css(".helped")) == 0
@@ -145,7 +194,7 @@ test "Undo, Start over, a reload and another tab don't erase help, which is for 
   set_time_limit(2m)
   tab = open_dinosaur("Velafrons")
   other = open_tab("/")
-  show_step(tab)
+  ask_for_step(tab)
   tab.click("Do it")
   tab.click("Undo")
   drag(other, 0, 0, "e")
@@ -161,24 +210,4 @@ test "Undo, Start over, a reload and another tab don't erase help, which is for 
   expect tab.is_visible(role(:tab, "Hatchling (reunited)"))
   expect tab.attribute(css(".won.helped path:first-child"), "d")
     != tab.attribute(css(".won:not(.helped) path"), "d")
-}
-
-test "a win from an earlier version is unaided" {
-  tab = open_tab("/")
-  tab.store(each(:local, :unsent), "progress", `{"work":{"Hatchling":{"is_won":true}}}`)
-  tab.reload()
-  show_step(tab)
-  expect tab.is_visible(role(:tab, "Hatchling (reunited)"))
-}
-
-test "the next stray has no hint and no help, whichever tab calls it up" {
-  set_time_limit(2m)
-  tab = open_dinosaur("Cornusaurus")
-  show_step(tab)
-  (if each(true, false) { tab } else { open_tab("/") }).click("Next dinosaur")
-  expect says(tab) == unheard and tab.count(css(".step")) == 0
-  drag(tab, 0, 0, "nw nw e e sw se ne se e")
-  drag(tab, 0, -2, "ne e se se e")
-  tab.click("Honk!")
-  expect tab.is_visible(role(:tab, "Bombotitan (reunited)"))
 }
