@@ -1,5 +1,17 @@
 @import "stet/look";
 
+/*
+ * Every window has just one of four layouts:
+ *
+ *   an upright phone    width < 44rem
+ *   a sideways phone    width >= 44rem, and height < 30rem
+ *   a tall window       width >= 44rem, and portrait
+ *   a wide window       any other
+ *
+ * Each part of the page is styled for a wide window, and then has its own media queries. No two of
+ * those set the same thing in the same window, so none undoes another.
+ */
+
 @palette { color: #ffb238; gray: warm }
 
 :root {
@@ -48,9 +60,19 @@
   color: var(--cream);
 }
 
-.page > header { display: flex; align-items: center; gap: 0.25rem 1rem; padding: 0.35rem 1.25rem; }
 .page > main { display: grid; grid-template: minmax(23rem, 1fr) auto / minmax(0, 1fr); }
 
+@media (width < 56rem) {
+  .page > main { grid-template-rows: 1fr auto; }
+}
+
+@media (width > 100rem) and (height > 56rem) {
+  :root { font-size: 120%; }
+}
+
+/* ---- The header ---- */
+
+.page > header { display: flex; align-items: center; gap: 0.25rem 1rem; padding: 0.35rem 1.25rem; }
 h1 { margin: 0 auto 0 0; font-size: 1.5rem; }
 
 .levels { flex: none; gap: 0.15rem; border: 0; box-shadow: none; }
@@ -73,6 +95,34 @@ h1 { margin: 0 auto 0 0; font-size: 1.5rem; }
 
 .won.helped { border-radius: 4px; background: var(--cream); stroke-width: 3; }
 
+@media (width < 68rem) {
+  h1 { font-size: 1.2rem; }
+}
+
+/* Where room is short, the pictures share what there is. */
+@media (width < 56rem), (height < 30rem) {
+  .levels { gap: 0; }
+  .levels [role="tab"] { flex: 1; justify-content: center; min-width: 0; padding-inline: 0.1rem; }
+  .levels [class*="coat-"] { width: 100%; height: 1.9rem; }
+}
+
+/* A narrow window that isn't a phone gives them a row of their own. */
+@media (width >= 44rem) and (width < 56rem) and (height >= 30rem) {
+  .page > header { flex-wrap: wrap; gap: 0 0.25rem; padding-inline: 0.75rem; }
+  .levels { order: 1; flex: 1 0 100%; }
+}
+
+/* A phone, held either way, gives them the title's place. */
+@media (width < 44rem), (height < 30rem) {
+  .page > header { gap: 0; height: 2.5rem; padding: 0 0.25rem; }
+  .page > header > button { flex: none; }
+  h1 { position: absolute; clip-path: inset(50%); width: 1px; height: 1px; overflow: hidden; }
+  .levels { flex: 1; min-width: 0; }
+  .won { inset: 0 0 auto auto; padding: 1px; }
+}
+
+/* ---- The stage, which has the story, the valley and the dinosaur's portrait ---- */
+
 .stage {
   display: grid;
   grid-template: "portrait story" auto "portrait valley" minmax(9.5rem, 1fr) / minmax(0, 3fr) minmax(0, 2fr);
@@ -83,16 +133,85 @@ h1 { margin: 0 auto 0 0; font-size: 1.5rem; }
 }
 
 .story { grid-area: story; z-index: 1; padding: 1.1rem 1.5rem 0 1rem; }
-.story h2 { margin: 0 0 0.25rem; font: italic 700 2rem var(--font-heading); }
-.story > p { max-width: 30rem; margin: 0; font-size: 1rem; line-height: 1.45; }
-
-.afterword { display: none; }
-.afterword h2 { margin: 0.5rem 0 0.25rem; font: italic 700 1.25rem var(--font-heading); }
-.afterword > p { margin: 0; font-size: 0.9rem; }
-
 .distance { grid-area: valley; position: relative; }
 .portrait { grid-area: portrait; position: relative; }
 .portrait > svg { position: absolute; inset: 0; width: 100%; height: 100%; }
+
+/* A tall window and an upright phone have the valley above the player's head. */
+@media (width < 44rem), (orientation: portrait) {
+  .portrait > svg { position: static; height: auto; max-height: max(44vh, 22rem); }
+}
+
+@media (width >= 44rem) and (orientation: portrait) {
+  .stage {
+    grid-template: "story" auto "valley" minmax(9.5rem, 1fr) "portrait" auto / minmax(0, 1fr);
+    background: linear-gradient(#33285a, #6d3f72 7rem, #d9736a 12rem, #ffc47d 17rem);
+  }
+
+  .story { padding: 0.6rem 0.75rem 0; }
+  .portrait { margin-top: -1.25rem; }
+}
+
+/* The phone has only a strip of it. */
+@media (width < 44rem) {
+  .stage {
+    --valley-zoom: 1.4;
+    grid-template: "story" auto "valley" minmax(6.25rem, 1fr) "portrait" auto / minmax(0, 1fr);
+    background: linear-gradient(#33285a, #6d3f72 3rem, #d9736a 7rem, #ffc47d 11rem);
+  }
+
+  .story { padding: 0 0.75rem; }
+  .portrait { margin-top: -0.75rem; }
+}
+
+/* A sideways phone gives the crest its whole height, and keeps it still while the controls scroll by. */
+@media (width >= 44rem) and (height < 30rem) {
+  .page { grid-template-rows: 1fr; }
+  .page > header { position: absolute; inset: 0 0 auto 60%; z-index: 2; }
+  .page > main { display: block; }
+  .stage { position: sticky; top: 0; grid-template-rows: auto minmax(6.25rem, 1fr) 6rem; min-height: 100svh; }
+  .story { padding: 2.5rem 0.75rem 0; }
+  .portrait { grid-row: 1 / -1; }
+}
+
+/* ---- The story and a stray's field, which are both on the stage and in the afterword below the controls ---- */
+
+.story h2 { margin: 0 0 0.25rem; font: italic 700 2rem var(--font-heading); }
+.story > p { max-width: 30rem; margin: 0; font-size: 1rem; line-height: 1.45; }
+.afterword h2 { margin: 0.5rem 0 0.25rem; font: italic 700 1.25rem var(--font-heading); }
+.afterword > p { margin: 0; font-size: 0.9rem; }
+
+/* Every window matches just one of the next three, which hide the spare copies. */
+
+/* Any window but a phone has both on the stage. */
+@media (width >= 44rem) and (height >= 30rem) {
+  .afterword { display: none; }
+}
+
+/* A tall phone has just the field below, so that it stays put when a keyboard shortens the window. */
+@media (width < 44rem) and (height >= 49rem) {
+  .story > .stray-form, .afterword > :is(h2, p), .afterword:not(:has(.stray-form)) { display: none; }
+}
+
+/* A short or sideways phone has both below. */
+@media (width < 44rem) and (height < 49rem), (height < 30rem) {
+  .story > :is(h2, p, .stray-form) { display: none; }
+}
+
+/* The story's type is smaller in a middling window, and its heading is smaller still on a phone. */
+@media (width < 68rem) {
+  .story > p { font-size: 0.9rem; }
+}
+
+@media (width >= 44rem) and (width < 68rem) {
+  .story h2 { font-size: 1.5rem; }
+}
+
+@media (width < 44rem) {
+  .story h2 { margin-top: 0.3rem; font-size: 1.25rem; }
+}
+
+/* ---- The controls ---- */
 
 .console {
   display: grid;
@@ -126,55 +245,14 @@ h1 { margin: 0 auto 0 0; font-size: 1.5rem; }
 }
 
 /* A middling window puts the Honk button under the tools. */
-@media (width < 68rem) {
+@media (width >= 44rem) and (width < 68rem) and (height >= 30rem) {
   .console { grid-template: "tray chart" "calls chart" / minmax(0, 1fr) minmax(0, 1fr); gap: 0.5rem 1.5rem; }
   .calls { display: flex; flex-wrap: wrap; align-items: center; gap: 0.4rem; }
   .honk { padding: 0.5rem 2.2rem; font-size: 1.6rem; }
-  .story h2 { font-size: 1.5rem; }
-  .story > p { font-size: 0.9rem; }
-  h1 { font-size: 1.2rem; }
 }
 
-/* A narrow one gives the dinosaurs a row of their own. */
-@media (width < 56rem) {
-  .page > header { flex-wrap: wrap; gap: 0 0.25rem; padding-inline: 0.75rem; }
-  .page > main { grid-template-rows: 1fr auto; }
-
-  .levels { order: 1; flex: 1 0 100%; gap: 0; }
-  .levels [role="tab"] { flex: 1; justify-content: center; min-width: 0; padding-inline: 0.1rem; }
-  .levels [class*="coat-"] { width: 100%; height: 1.9rem; }
-}
-
-/* An upright screen has the valley above the player's head. */
-@media (width < 44rem), (orientation: portrait) {
-  .stage {
-    grid-template: "story" auto "valley" minmax(9.5rem, 1fr) "portrait" auto / minmax(0, 1fr);
-    background: linear-gradient(#33285a, #6d3f72 7rem, #d9736a 12rem, #ffc47d 17rem);
-  }
-
-  .story { padding: 0.6rem 0.75rem 0; }
-  .portrait { margin-top: -1.25rem; }
-  .portrait > svg { position: static; height: auto; max-height: max(44vh, 22rem); }
-}
-
-/* A phone, held either way, has all that's needed for play on its first screen. */
-@media (width < 44rem), (height < 30rem) and (orientation: landscape) {
-  .page > header { flex-wrap: nowrap; gap: 0; height: 2.5rem; padding: 0 0.25rem; }
-  .page > header > button { flex: none; }
-  h1 { position: absolute; clip-path: inset(50%); width: 1px; height: 1px; overflow: hidden; }
-  .levels { order: 0; flex: 1; gap: 0; min-width: 0; }
-  .levels [role="tab"] { flex: 1; justify-content: center; min-width: 0; padding-inline: 0.1rem; }
-  .levels [class*="coat-"] { width: 100%; height: 1.9rem; }
-  .won { inset: 0 0 auto auto; padding: 1px; }
-
-  .story { padding: 0 0.75rem; }
-  .story h2 { margin-top: 0.3rem; font-size: 1.25rem; }
-
-  /* The field is below the controls at any height, so it stays put when a keyboard shortens the window. */
-  .story > .stray-form, .afterword > :is(h2, p) { display: none; }
-  .afterword:has(.stray-form) { display: block; }
-
-  /* The parts of the tray, the calls and the chart are mixed here, in the order that they're needed. */
+/* A phone mixes the parts of the tray, the calls and the chart, so that all that's needed for play comes first. */
+@media (width < 44rem), (height < 30rem) {
   .console {
     grid-template: "pitches pitches pitches" 2.75rem "undo honk ask" 3.25rem / minmax(0, 1fr) auto minmax(0, 1fr);
     gap: 0 0.25rem;
@@ -192,38 +270,13 @@ h1 { margin: 0 auto 0 0; font-size: 1.5rem; }
   .console .honk { grid-area: honk; align-self: start; margin-top: 0.1rem; padding: 0.45rem 1.5rem; font-size: 1.5rem; }
 }
 
-/* Held upright, it has only a strip of the valley. */
-@media (width < 44rem) {
-  .stage {
-    --valley-zoom: 1.4;
-    grid-template-rows: auto minmax(6.25rem, 1fr) auto;
-    background: linear-gradient(#33285a, #6d3f72 3rem, #d9736a 7rem, #ffc47d 11rem);
-  }
-
-  .portrait { margin-top: -0.75rem; }
-}
-
-/* A short one moves the story below the controls. */
-@media (width < 44rem) and (height < 49rem), (height < 30rem) and (orientation: landscape) {
-  .story > :is(h2, p) { display: none; }
-  .afterword, .afterword > :is(h2, p) { display: block; }
-}
-
-/* Held sideways, it gives the crest its whole height, and the rest scrolls by in a column. */
-@media (width >= 44rem) and (height < 30rem) and (orientation: landscape) {
-  .page { grid-template-rows: 1fr; }
-  .page > header { position: absolute; inset: 0 0 auto 60%; z-index: 2; }
-  .page > main { display: block; }
-  .stage { position: sticky; top: 0; grid-template-rows: auto minmax(6.25rem, 1fr) 6rem; min-height: 100svh; }
-  .story { padding-top: 2.5rem; }
-  .portrait { grid-row: 1 / -1; }
+/* Held sideways, it has them in a column beside the crest. */
+@media (width >= 44rem) and (height < 30rem) {
   .console { position: relative; z-index: 1; margin: -6rem 0 0 60%; background: var(--night); }
   .console .tools button { font-size: 0.65rem; }
 }
 
-@media (width > 100rem) and (height > 56rem) {
-  :root { font-size: 120%; }
-}
+/* ---- The player's preferences ---- */
 
 @media (prefers-reduced-motion: reduce) {
   .page * { animation: none !important; transition: none !important; }
