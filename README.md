@@ -1,14 +1,24 @@
 # Plumb a Dinosaur's Crest
 
-A puzzle that honks. Fit tubes inside a duck-billed dinosaur's crest, from throat to nostril, until its call matches its herd's. The herd answers from across the valley, and walks closer as the honk improves. There are eight dinosaurs to bring home, and then endless invented strays. Every sound is synthesized by the page.
+This is a puzzle that honks. You fit tubes inside a duck-billed dinosaur's crest, from throat to nostril, until its call matches its herd's. The herd answers from across the valley, and walks closer as the honk improves. There are eight dinosaurs to bring home, and then endless invented strays. The page synthesizes every sound. Its model is a toy based on quarter-wave tubes, and the calls are invented.
 
-    stet run               # serves it at http://127.0.0.1:8080
-    stet test --scripts    # needs Node 22.15 or later, and Chromium
-    stet prove
+To start the game, run `stet run` in this folder, and open http://127.0.0.1:8080. That needs Node 22.15 or later. The game is written in Stet, whose pages are experimental, and it has only been tried in Chromium.
 
-**Drag** through the crest to carve a tube, **tap** a piece to turn it, or place pieces from the tray. Then press **Honk!** If you're stuck, **Hint** builds on the tubes that you have. **Go** opens a stray by its number. It works with a mouse, a finger or the keyboard, and the **?** button has the rest. Your work is saved in the browser.
+## How to play
 
-It's written in Stet, whose pages are experimental. It has only been tried in Chromium.
+**Drag** through the crest to carve a tube, **tap** a piece to turn it, or place pieces from the tray. The right mouse button erases. A longer passage sounds deeper, and a dead end off its side muffles overtones. The chart shows your voice beside the herd's. Press **Honk!**, and the herd says what's still wrong.
+
+If you're stuck, **Hint** builds on the tubes that you have. The last dinosaur in the row is a stray, and **Go** opens another by its number. You can play with a mouse, a finger or the keyboard, and the **?** button has the rest. Your work is saved in the browser.
+
+### An example
+
+Rows are counted from the bottom of the crest, and cells from the left.
+
+1. In a fresh game, choose **Hypacrosaurus**, the third dinosaur in the row. Its herd calls at 280 Hz, and muffles the ×3 overtone.
+2. In one drag, go through row 1 cell 1, row 2 cell 2, row 3 cells 1 and 2, row 2 cell 4, and row 1 cell 4. That passage is 6 units long, so its pitch is 1680 ÷ 6 = 280 Hz.
+3. Press **Honk!** The page says, "The herd is 33 paces away. The pitch is right. Now muffle ×3."
+4. Drag through row 1 cells 1, 2 and 3. That makes a dead end of 2 units, and the chart gives its sum as "6 ÷ 2 = 3".
+5. Press **Honk!** again. The page says, "The herd knows you! That’s its call exactly."
 
 ## The rules
 
@@ -38,8 +48,6 @@ These must always hold:
 - With a finger alone, every control can be reached.
 - Carving never blocks a passage that works, and one Undo takes back one drag.
 - Undo and Redo look disabled just when they are.
-
-The model is a toy based on quarter-wave tubes, and the calls are invented.
 
 ### Strays
 

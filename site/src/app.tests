@@ -1,8 +1,26 @@
 import test_tabs { css, open_tab }
-import ./player { open_dinosaur }
-import ./screen { is_inside }
+import ./player { drag_through, open_dinosaur }
+import ./screen { chart, is_inside, says }
 
 with test_tabs
+
+test "the example in README.md plays as it says" {
+  set_time_limit(2m)
+  tab = open_tab("/")
+  tab.click(css(".levels [role=tab]:nth-child(3)"))
+  expect tab.texts(css(".story h2, .pitch.herd")) == ["Hypacrosaurus", "Herd 6 units · 280 Hz"]
+  expect tab.texts(css(".hush + .name")) == ["×3"]
+
+  drag_through(tab, [(1, 1), (2, 2), (3, 1), (3, 2), (2, 4), (1, 4)])
+  expect chart(tab)[0] == "You 6 units · 280 Hz"
+  tab.click("Honk!")
+  expect says(tab) == "The herd is 33 paces away. The pitch is right. Now muffle ×3."
+
+  drag_through(tab, [(1, 1), (1, 2), (1, 3)])
+  expect chart(tab) == ["You 6 units · 280 Hz", "Dead ends: 6 ÷ 2 = 3"]
+  tab.click("Honk!")
+  expect says(tab) == "The herd knows you! That’s its call exactly."
+}
 
 test "each tab shows its dinosaur's crest, with its fossils" {
   tab = open_tab("/")
