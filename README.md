@@ -22,46 +22,37 @@ Rows are counted from the bottom of the crest, and cells from the left.
 
 ## The rules
 
-- Every piece is one unit long. Two pieces join where both are open, and bone stops up any other opening. A fossil can be turned, but not removed.
-- Only pieces that are connected to the throat matter, and the same layout always gives the same honk. If the air can't reach the nostril, there's just a puff.
+Those that are marked **Always** must hold whatever else is changed.
+
+### The sound
+
+- Every piece is one unit long. Two pieces join where both are open, and bone stops up any other opening.
+- Only pieces that are connected to the throat matter, and the others are gray. The same layout always gives the same honk. If the air can't reach the nostril, there's just a puff.
 - The **passage** is the shortest way from throat to nostril. Its pitch is 1680 Hz ÷ its length.
-- Any other connected tube is a **dead end**, which is measured from the passage to its tip. It muffles each overtone, from ×2 to ×8, that's within a third of passage ÷ dead end, or of 3, 5, 7… times that.
-- In a **loop**, two ways of the same length are one passage, and a longer way round is a dead end as far as its middle. Each tip of a forked branch counts.
-- The herd accepts any layout with its pitch and just its muffled overtones, whatever the route. Otherwise it stands further off for each fault: one for each unit that the length is out by, and two for each wrong overtone. Once a herd has been won, it stays marked as won.
-- Carving turns a fossil to fit, but never so as to block a passage that works. It can turn one out of a dead end that's made of fossils.
-- A **detour** is a drag that leaves a piece and rejoins its tube at the next one. It closes their direct join, whatever it crosses of empty cells, gray pieces and fossils that had no air. The join stays if it's between two fossils, or if the drag can't get through.
+- Any other connected tube is a **dead end**, which is measured from the passage to its tip. Each tip of a forked branch counts. A dead end muffles each overtone, from ×2 to ×8, that's within a third of passage ÷ dead end, or of 3, 5, 7… times that.
+- In a **loop**, two ways of the same length are one passage, and a longer way round is a dead end as far as its middle.
+
+### The herd
+
+- The herd accepts any layout with its pitch and just its muffled overtones, whatever the route. Otherwise it stands further off for each fault: one for each unit that the length is out by, and two for each wrong overtone.
+- Once a herd has been won, it stays marked as won.
+- **Always:** Only a honk moves the herd or wins it.
+
+### Carving
+
+- A **fossil** can be turned, but not removed. Carving turns one to fit, and can turn it out of a dead end that's made of fossils.
 - A drag can't get through a piece that would need a fourth opening, or a fossil that can't turn to fit and keep the joins that it had to pieces that aren't fossils.
-- Dragging a tube's **tip** back along it takes the tip out, whatever its shape, unless it's a fossil. A tip is a piece that has air and just one join, or a gray Dead end. Dragging along a passage or a loop changes nothing.
-- A drag counts when it's let go, at a honk, or when a hint is asked for. Any other change to the crest meanwhile drops it. A change from another tab also clears Undo, if it's to the same crest.
-- Undo doesn't outlast a reload or a change of dinosaur, so Start over is final after either.
-- A reload opens the dinosaur that any tab chose last.
+- A **detour** is a drag that leaves a piece and rejoins its tube at the next one. It closes their direct join, whatever it crosses of empty cells, gray pieces and fossils that had no air. The join stays if it's between two fossils, or if the drag can't get through.
+- A **tip** is a piece that has air and just one join, or a gray Dead end. Dragging it back along its tube takes it out, whatever its shape, unless it's a fossil. Dragging along a passage or a loop changes nothing.
+- A drag counts when it's let go, at a honk, or when a hint is asked for. Any other change to the crest meanwhile drops it.
 - The tray has one Fork, which takes its shape from the neighbors that face it.
-- If a save can't be read, the game starts afresh without a word, or from an earlier version's save if there is one.
-- A finger's drag that starts on the dinosaur carves, and never scrolls. One that starts anywhere else scrolls, even just beside the crest. In a window of at least 320×260, wherever it's scrolled to, there's a patch 44 pixels square to scroll by.
-- In any colors, no bar or herd's outline covers a dead end's number in the chart. Two numbers may overlap each other.
-- With forced colors, light or dark, text in the tray and the chart has a contrast of at least 4.5 to 1, and the tools' pictures and the herd's outlines 3 to 1. The chosen tool is filled with the theme's highlight, and a bar that rings wrongly is gray.
-- With forced colors, every button outside the row of dinosaurs has an outline with a contrast of at least 3 to 1, and the keyboard's focus is a ring around that. A button that has lost the focus looks as it did before.
-- With forced colors, the word, arrow and outline of Undo, Redo and Start over are all in the theme's color for a button, or all in its disabled color. They change at once, and the pointer and the focus don't change them.
+- **Always:** Carving never blocks a passage that works, even by turning a fossil.
 
-These must always hold:
+### Undo
 
-- With a finger alone, every control can be reached.
-- Carving never blocks a passage that works, and one Undo takes back one drag.
-- Undo and Redo look disabled just when they are.
-
-### Strays
-
-- Only one stray's tubes and win are kept. Next and Go erase them, and ask first unless its crest is untouched, or its herd has just come and every piece is as it was at that honk. A change from another tab counts too, and a piece that's open the same way as before is as it was. The stray that opens has an untouched crest, nothing to undo, and a herd that's 100 paces away and not won.
-- While a stray is on show, **Go**, or Enter in the **Stray number** field, opens the stray with that number. Go with the number on show changes nothing, and doesn't ask.
-- The field takes a whole number from 1 to 9999, in the digits 0 to 9, and ignores leading zeros and spaces around it. For anything else it says "Enter a number from 1 to 9999", and nothing else changes. Typing in it sets off no shortcut.
-- Next goes on from the number on show, also past 9999. Other tabs follow it, and a reload keeps its number. If another tab opens a different stray while the question is up, Leave it leaves that one alone.
-- The field is under the story, and on any phone it's below the controls. When Go opens a stray, the page goes back to its top, and the focus to the herd's advice.
-
-These must always hold:
-
-- A number gives the same crest, fossils and call, whether it's reached by Go or by Next.
-- Go and Next never erase tubes without asking, unless they're the very ones that the herd has just come for.
-- Go never changes the tubes or the wins of the eight dinosaurs.
+- Undo goes back up to 200 steps. It doesn't outlast a reload or a change of dinosaur, so Start over is final after either. A change from another tab also clears it, if it's to the same crest.
+- **Always:** One Undo takes back one drag.
+- **Always:** Undo and Redo look disabled just when they are.
 
 ### Hints
 
@@ -72,19 +63,53 @@ An **answer** is any layout that the herd would accept, and in which the air rea
 3. Everything so far fits: some answer has every join that the throat's air now reaches.
 4. The route is good for N pieces. They're the longest run of joined cells from the throat with which some answer's passage begins, and they're marked. If the run is joined to the nostril too, it says instead that the passage can stay and the rest needs work.
 
-- Except in 1, **Show me a step** draws a change to one cell, and says it in words. It lays, replaces, turns or removes a piece, and only ever turns a fossil. In 2 it makes the crest match, in 3 it keeps all those joins, and in 4 it keeps that run joined.
-- **Do it** makes the change, as one step of Undo, and shows the next hint with its step. Any other change to the crest, from any tab, puts the hint away. So do Escape, a honk and a change of dinosaur.
+Each hint but the first has a step, which is a change to one cell.
+
+- **Show me a step** draws that change, and says it in words. It lays, replaces, turns or removes a piece, and only ever turns a fossil. In 2 it makes the crest match, in 3 it keeps all those joins, and in 4 it keeps that run joined.
 - In 4, steps first cut off what's wrong, and spare each of the player's other joins that an answer can keep. Pieces that get no air aren't built on, and may be replaced.
+- **Do it** makes the change, as one step of Undo, and shows the next hint with its step. Any other change to the crest, from any tab, puts the hint away. So do Escape, a honk and a change of dinosaur.
 - The same layout always gets the same hint. It comes within a second on a desktop, for the eight dinosaurs and the first 200 strays.
-- A herd that's first won after a step was shown for it is **won with help**, and has a light bulb in place of a check mark. The sentence alone isn't help. Undo, Start over, a reload and another tab don't erase help, and steps shown after a win don't change its mark. Wins in earlier saves are unaided, and each new stray starts with no help.
-- A stray that's opened again isn't new. If a step was ever shown for that number, even after a win that has since been erased, its next win is with help. Steps for strays that were left before there was a Go aren't on record.
-- At 390×664, 390×800 and 844×390, the whole crest, the herd, its advice or the hint, both pitch rows, Honk!, Hint and Undo are in view together. A phone hides the title, and a short one has the story below the controls.
+- **Always:** A hint changes nothing in the crest until Do it is pressed.
+- **Always:** From any layout, pressing Do it again and again reaches a match, in at most twice as many steps as the crest has cells.
 
-These must always hold:
+### Winning with help
 
-- From any layout, pressing Do it again and again reaches a match, in at most twice as many steps as the crest has cells.
-- A hint changes nothing in the crest until Do it is pressed, and only a honk moves the herd or wins it.
-- A win is marked unaided just when no step was shown for that herd before it.
+- A herd that's **won with help** has a light bulb in place of a check mark. A step that's shown is help, and a hint's sentence alone isn't.
+- Undo, Start over, a reload and another tab don't erase help, and steps shown after a win don't change its mark. Wins in saves from before there were hints are unaided.
+- Each new stray starts with no help, but one that's opened again isn't new. If a step was ever shown for that number, even after a win that has since been erased, its next win is with help. Steps for strays that were left before there was a Go aren't on record.
+- **Always:** A win is marked unaided just when no step was shown for that herd before it was first won.
+
+### Strays
+
+- While a stray is on show, **Go**, or Enter in the **Stray number** field, opens the stray with that number. Go with the number on show changes nothing, and doesn't ask. **Next** goes on from the number on show, also past 9999.
+- The field takes a whole number from 1 to 9999, in the digits 0 to 9, and ignores leading zeros and spaces around it. For anything else it says "Enter a number from 1 to 9999", and nothing else changes. Typing in it sets off no shortcut.
+- Only one stray's tubes and win are kept, so Go and Next erase them. The stray that opens has an untouched crest, nothing to undo, and a herd that's 100 paces away and not won.
+- When Go opens a stray, the page goes back to its top, and the focus goes to the herd's advice.
+- **Always:** Go and Next ask before they erase tubes. They don't ask if the crest is untouched, or if its herd has just come and every piece is as it was at that honk. A change from another tab counts too, and a piece that's open the same way as before is as it was.
+- **Always:** A number gives the same crest, fossils and call, whether it's reached by Go or by Next.
+- **Always:** Go never changes the tubes or the wins of the eight dinosaurs.
+
+### Saving and other tabs
+
+- A reload opens the dinosaur that any tab chose last, and keeps the stray's number.
+- Other tabs follow a change of stray. If another tab opens a different stray while Go or Next is asking, **Leave it** leaves that one alone.
+- If a save can't be read, the game starts afresh without a word, or from an earlier version's save if there is one.
+- If two tabs save within a few milliseconds of each other, one change can be lost.
+
+### Phones and touch
+
+- At 390×664, 390×800 and 844×390, the whole crest, the herd, its advice or the hint, both pitch rows, Honk!, Hint and Undo are in view together.
+- A phone hides the title, and a short one has the story below the controls. The Stray number field is under the story, and on any phone it's below the controls.
+- A finger's drag that starts on the dinosaur carves, and never scrolls. One that starts anywhere else scrolls, even just beside the crest. In a window of at least 320×260, wherever it's scrolled to, there's a patch 44 pixels square to scroll by.
+- **Always:** With a finger alone, every control can be reached.
+
+### Colors and high contrast
+
+In any colors, no bar or herd's outline covers a dead end's number in the chart, though two numbers may overlap each other. The rest of these rules are for forced colors, light or dark.
+
+- Text in the tray and the chart has a contrast of at least 4.5 to 1, and the tools' pictures and the herd's outlines have at least 3 to 1. The chosen tool is filled with the theme's highlight, and a bar that rings wrongly is gray.
+- Every button outside the row of dinosaurs has an outline with a contrast of at least 3 to 1, and the keyboard's focus is a ring around that. A button that has lost the focus looks as it did before.
+- The word, arrow and outline of Undo, Redo and Start over are all in the theme's color for a button, or all in its disabled color. They change at once, and the pointer and the focus don't change them.
 
 ## What's proved
 
