@@ -113,9 +113,9 @@ In any colors, no bar or herd's outline covers a dead end's number in the chart,
 
 ## What's proved
 
-The proofs are about the rules, and not the page. What the page passes to them, draws, plays and keeps in the browser is only tested. They don't show that a search ends, or ends without an error. Those about hertz, paces and volume are for passages of up to a million units.
+`stet prove` checks the proofs. They're about the rules, and not the page. What the page passes to them, draws, plays and keeps in the browser is only tested. The proofs don't show that a search ends, or ends without an error. Those about hertz, paces and volume are for passages of up to a million units.
 
-**The honk**
+### The honk
 
 - No piece is ever outside the crest, and no fossil is lost or reshaped.
 - Air reaches every cell that's connected to the throat and no other, by the shortest way.
@@ -124,21 +124,21 @@ The proofs are about the rules, and not the page. What the page passes to them, 
 - An overtone is muffled just when, for some dead end, it's within a third of passage ÷ dead end, or of 3, 5, 7… times that.
 - A longer passage has a lower pitch, whatever its route and its dead ends.
 
-**The herd**
+### The herd
 
 - It accepts a honk just when the length and the muffled overtones are its own.
 - A honk that's better in one way and worse in none has fewer faults. With fewer faults the herd stands closer, and its answer is louder and has less echo.
 - Any honk brings it closer than a puff does, and only a match brings it all the way.
 
-**Hints**
+### Hints
 
 - A hint says to honk just when the herd would accept the crest. Any other hint has a step, which changes at most one cell.
 - If it says that one change would do it, its step makes the crest match.
 - If it says that everything fits, its step keeps every join that the air reaches. If it marks a route, each marked cell keeps at least one of its joins. Both rest on a check that's made for every such hint: Hint stops with an error if the answer that it found lacks those joins, or isn't a match.
 
-That the hint is the right one of the four, that the whole marked route stays joined, and that the steps end in a match are only tested.
+Only tests check that the hint is the right one of the four, that the whole marked route stays joined, and that the steps end in a match.
 
-**Saved work**
+### Saved work
 
 - A matching honk wins its herd, and nothing else does. None of the eight dinosaurs ever loses its win.
 - Saving a crest keeps exactly its pieces, and leaves every other crest alone. Nothing else changes the pieces of the eight dinosaurs.
@@ -147,47 +147,73 @@ That the hint is the right one of the four, that the whole marked route stays jo
 - Once a step is shown for a stray, its number is remembered for good. A stray opens with help just if its number is remembered. There's no other way to get help, and only a change of stray takes any away.
 - A honk, a step or a crest that comes late from another tab, for a stray of another number, gives the kept stray no win, help or pieces.
 
-These are about the changes that the game makes to its save. A damaged save, or two tabs that save at once, can still lose work. That each stray is saved under its own name and number is only tested.
+These are about the changes that the game makes to its save. A damaged save, or two tabs that save at once, can still lose work. Only tests check that each stray is saved under its own name and number.
 
-**The Stray number field**
+### The Stray number field
 
 - Text counts as a number just when, without the spaces around it, it's all digits and their value is from 1 to 9999. That value is the number that's read.
 
 ## What's only tested
 
-- Which sides of a piece are open, when two join, where a dead end ends, that a length counts the pieces, and that the overtones are ×2 to ×8. The proofs take these as definitions. Tests compare them with layouts that were drawn by hand, and with a separate, plain model over random play.
-- That the page shows and saves the herd's verdict on the honk that was made. Tests try a near miss of each kind, and after every event of a page test, two `tested claim`s check that the page accepts, and has the herd arrive, only for its call. Wins are read back from the browser's storage on trust.
-- That the herd is drawn closer for a better honk, and that the paces shown fall with each fault, from 50 down. Beyond 80 paces they have a decimal, since whole numbers would tie.
-- The samples. Tests measure their pitch at every length from 4 to 40, and every choice of muffled overtones at two lengths. They check which samples and volumes the page sends to its speaker, and that two right routes give the herd's own samples.
-- What the browser plays. test/listen.mjs plays one dinosaur in Chromium and records its Web Audio output. It checks the pitch, overtones, side and length of each call, that the herd gets louder, and that Mute is silent. It stops short of the sound card, and can't say whether a honk is pleasant.
-- That each of the eight dinosaurs can be won with the pointer, and by taps alone. That each of the first 150 strays has an answer, and is the same puzzle that it always was, since a save has only its number. The search that invents a stray checks its call each time, and isn't proved to end.
-- That work isn't lost, and that a crest is rebuilt from its save. Tests press every button on a stray, and play in two tabs at once. test/crash.mjs kills Chromium three seconds after a win. If two tabs save within a few milliseconds of each other, one change can still be lost.
-- That carving doesn't block a passage, which is checked at each step of a drag. Tests tap every empty cell along an answer to each dinosaur, and drag at random.
-- That a detour closes the direct join just when it gets through. A test drags them through random gray pieces and fossils.
-- That any tip pushes back, and that dragging along a passage changes nothing. Tests try every tip and every join of the passage that random play leaves.
-- That a hint is the first of the four that's true, and that its run is the longest. Tests compare hints with a plain model that lists every answer, in the three smallest crests and in small ones with random fossils.
-- That Do it reaches a match within twice the crest's cells, and keeps a marked run joined from the throat. Tests follow the steps from random layouts of the dinosaurs and of any stray, and from the untouched crests of the first 200. The search isn't proved to end, or a stray to have an answer without a loop.
-- That the same layout gets the same hint, and within a second. test/hint_time.mjs times the two slowest layouts that are known, which take about 0.2 s in Chromium.
-- That a hint leaves the crest and the herd alone until Do it, and goes away when it should. After every event of a page test, a `tested claim` checks that a step on show has been recorded as help, unless its herd was won before.
-- That Go and Next give the same stray for a number, that Go asks when Next would, and that other tabs follow. Both run the same code. Tests also leave a stray and come back, in this tab or another, and go between strays of the same name. test/namesake.mjs checks that such a herd starts far off.
-- That Go and Next ask just when there are tubes to lose. A test draws random play after a win, with Undo, reloads, other tabs, and saves that this tab hasn't heard of.
-- That the field refuses in an alert, and keeps its keys from the shortcuts. Nobody has listened to it in a screen reader.
-- That all nine pictures in the row are whole, at eleven widths from 320 to 1920.
-- What a phone shows at once, for each dinosaur and three strays, and that the field can be reached. That's measured in a desktop Chromium's window, and not on a phone.
-- That a finger can always scroll. test/swipe.mjs looks for the patch from every place on the page, for each dinosaur and four strays, in twelve windows. In seven of those it swipes past every control and back, and carves. The touch screen is Chromium's emulated one.
-- High contrast. test/contrast.mjs measures pictures of Corythosaurus's tray and chart, with each tool chosen, in Chromium's two emulated themes. A player's own theme may have less contrast.
-- That buttons have outlines. test/outlines.mjs measures them on every screen in those two themes. It also measures the focus on Honk!, Go, Next, Show me a step and Do it, and checks that the focus leaves no trace, and that Corythosaurus still fits at 390×664.
-- That Undo and Redo look disabled just when they are. test/disabled.mjs reads their colors from the screen in those two themes, after each way that their state can change.
-- That nothing covers a dead end's number. test/numbers.mjs takes pictures of a passage of 5 with each dead end from 1 to 10, in ordinary colors and those two themes.
-- The rest of carving, undo, the keys, the chart, the herd's advice, and that the page fits windows of several shapes.
+`stet test --scripts` runs the tests, and the scripts in test/ that play the built game. It needs Chromium.
+
+**The tube model.** The proofs take some things as definitions: which sides of a piece are open, when two join, where a dead end ends, that a length counts the pieces, and that the overtones are ×2 to ×8. Tests compare those with layouts that were drawn by hand, and with a separate, plain model over random play.
+
+**The sound.** Tests measure the samples' pitch at every length from 4 to 40, and every choice of muffled overtones at two lengths. They check which samples and volumes the page sends to its speaker, and that two right routes give the herd's own samples. listen.mjs plays one dinosaur and records Chromium's Web Audio output. It checks the pitch, overtones, side and length of each call, that the herd gets louder, and that Mute is silent. It stops short of the sound card, and can't say whether a honk is pleasant.
+
+**The herd.** Tests try a near miss of each kind, to see that the page shows and saves the verdict on the honk that was made. After every event of a page test, two `tested claim`s check that the page accepts, and has the herd arrive, only for its call. Wins are read back from the browser's storage on trust. Tests also check that the herd is drawn closer for a better honk, and that the paces shown fall with each fault, from 50 faults down. Beyond 80 paces they have a decimal, since whole numbers would tie.
+
+**The puzzles.** Tests win each of the eight dinosaurs with the pointer, and by taps alone. They check that each of the first 150 strays has an answer, and is the same puzzle that it always was, since a save has only its number. The search that invents a stray checks its call each time, and isn't proved to end.
+
+**Carving.** The game checks at each step of a drag that it doesn't block a passage. To try that rule, tests tap every empty cell along an answer to each dinosaur, and drag at random. They drag detours through random gray pieces and fossils, to see that the direct join closes just when one gets through. In what random play leaves, they push back every tip, and drag along every join of the passage. erase.mjs tries a drag with the right button.
+
+**Hints.** The search for an answer isn't proved to end, and a stray isn't proved to have an answer without a loop.
+
+- A plain model lists every answer in the three smallest crests, and in small ones with random fossils. Tests use it to check that a hint is the first of the four that's true, and that its run is the longest.
+- Tests follow the steps from random layouts of the dinosaurs and of any stray, and from the untouched crests of the first 200. The steps have to reach a match within twice the crest's cells, and keep a marked run joined from the throat.
+- Tests check that the same layout gets the same hint, which leaves the crest and the herd alone until Do it, and goes away when it should. After every event of a page test, a `tested claim` checks that a step on show has been recorded as help, unless its herd was won before.
+- hint_time.mjs times the two slowest layouts that are known, which take about 0.2 s in Chromium.
+
+**Going to a stray.** Go and Next run the same code, and tests check that they give the same stray, that Go asks when Next would, and that other tabs follow. To see that they ask just when there are tubes to lose, a test plays at random after a win, with Undo, reloads, other tabs, and saves that this tab hasn't heard of. Tests also leave a stray and come back, in this tab or another, and go between strays of the same name. namesake.mjs checks that such a herd starts far off. The field is tested to refuse in an alert and to keep its keys from the shortcuts, but nobody has listened to it in a screen reader.
+
+**Saving.** To see that work isn't lost, tests rebuild crests from their saves, press every button on a stray, and play in two tabs at once. crash.mjs kills Chromium three seconds after a win.
+
+**Windows and phones.** These are measured in a desktop Chromium with an emulated touch screen, and not on a phone.
+
+- Tests check that the page fits windows of several shapes, and that all nine pictures in the row are whole at eleven widths from 320 to 1920.
+- They check what a phone shows at once, for each dinosaur and three strays, and that the Stray number field can be reached.
+- swipe.mjs looks for the patch to scroll by from every place on the page, for each dinosaur and four strays, in twelve windows. In seven of those it swipes past every control and back, and carves.
+
+**Colors and high contrast.** Four scripts measure pictures of the page in Chromium's two emulated themes. A player's own theme may have less contrast.
+
+- contrast.mjs measures Corythosaurus's tray and chart, with each tool chosen.
+- outlines.mjs measures the buttons' outlines on every screen, and the focus on Honk!, Go, Next, Show me a step and Do it. It also checks that the focus leaves no trace, and that Corythosaurus still fits at 390×664.
+- disabled.mjs reads the colors of Undo and Redo after each way that their state can change.
+- numbers.mjs checks that nothing covers a dead end's number, for a passage of 5 with each dead end from 1 to 10. It does that in ordinary colors too.
+
+The rest of carving, Undo, the keys, the chart and the herd's advice is also only tested.
 
 ## The code
 
-| In site/src | What it has |
-|-|-|
-| rules/ | The game, with no page. A `layout` is traced into an `airway`, which gives a `voice`, which the `herd` judges. `laws` has the proofs that compare layouts. `hints` asks the `solver` for an answer, and `steps` for a way toward it |
-| sound/ | The synthesizer, where each sound is placed, and the speaker that plays it |
-| game.stet, calls.stet, keys.stet | The state of play |
-| views/ | The drawings and controls |
+The page starts at site/src/app.stet, and site/style.css lays it out. The rest of site/src is in these parts.
 
-It uses Stet's look, tabs, dialog, tooltips, shortcuts, icons and extra/undo. It leaves out toasts, since the herd's advice and a hint have to stay in view while you work, and the stray field's message belongs beside it.
+| Part | What it has |
+|-|-|
+| rules/ | This is the game with no page. A `layout` is traced into an `airway`, which gives a `voice`, which the `herd` judges. `laws` has the proofs that compare layouts. `hints` asks the `solver` for an answer, and `steps` for a way toward it. `levels` and `strays` have the puzzles, and `progress` is what's saved. |
+| game/ | This is the state of play. `save` keeps the progress, `stage` has the dinosaur on show, and `editor` has its tubes and Undo. `hinting` has the hint, and `honking` has the herd's verdict. `travel` changes the dinosaur, and `other_tabs` drops what another tab has made stale. |
+| sound/, calls.stet | These synthesize, place and play each sound, and have the player and the herd take turns. |
+| views/, keys.stet | These are the drawings, the controls and the shortcuts. |
+
+In rules/, a press on the crest is a `gesture`. A tap goes to `tools`, and a drag is a `stroke`, which picks one of the changes in `carving` for each step. Those get their pieces from `shaping`. So do the strays, which is why a change to `shaping` would change puzzles that players have saved.
+
+Tests are in .tests files beside the code that they test, and they share these helpers.
+
+| Tests of | Play with | Read the result with |
+|-|-|-|
+| The rules | rules/play.tests, and rules/sketch.tests to draw a layout | The rules themselves |
+| The page | player.tests | screen.tests |
+| The built game | test/player.mjs and test/browser.mjs | test/screen.mjs and test/recorder.mjs |
+
+The plain models in rules/model.tests and rules/hint_model.tests are kept apart from the code that they check, so that one slip can't change both.
+
+The page uses Stet's look, tabs, dialog, tooltips, shortcuts, icons and extra/undo. It leaves out toasts, since the herd's advice and a hint have to stay in view while you work, and the stray field's message belongs beside it.
